@@ -1,0 +1,69 @@
+// What a table says about one quantity, and which values that leaves possible.
+import ./range { Range }
+
+// How a figure was rounded. `nearest` is for a table that doesn't say what it does with ties, and
+// lets one go either way.
+pub type Rounding = nearest | half_up | half_down | half_even | down | up
+
+// Bounds are inclusive. 1,200 to the nearest hundred is `:rounded(1200, 100, :nearest)`.
+pub type Entry =
+  | unknown
+  | exact(Int)
+  | at_least(Int)
+  | at_most(Int)
+  | between(low: Int, high: Int)
+  | rounded(shown: Int, unit: Int, rule: Rounding)
+
+// An entry that makes no sense by itself, whatever the rest of the tree says.
+pub type InvalidEntry = negative | low_above_high | unit_not_positive | not_a_multiple_of_unit
+
+InvalidEntry is Shown {
+  fn text(self) -> Text {
+    match self {
+      :negative => "a figure can't be negative"
+      :low_above_high => "the lower bound is above the upper bound"
+      :unit_not_positive => "a rounding unit has to be at least 1"
+      :not_a_multiple_of_unit => "a rounded figure has to be a multiple of its unit"
+    }
+  }
+}
+
+// Returns the values that this entry allows.
+pub fn Entry.range(self) -> Range fails InvalidEntry {
+  match self {
+    :unknown => Range { low: 0, high: none }
+    :exact(value) => bounded(value, value)
+    :at_least(low) => if low < 0 { fail :negative } else { Range { low, high: none } }
+    :at_most(high) => bounded(0, high)
+    :between(low, high) => bounded(low, high)
+    :rounded(shown, unit, rule) => unrounded(shown, unit, rule)
+  }
+}
+
+fn bounded(low: Int, high: Int) -> Range fails InvalidEntry {
+  if low < 0 or high < 0 { fail :negative }
+  if low > high { fail :low_above_high }
+  Range { low, high }
+}
+
+// Returns the values that round to `shown`.
+fn unrounded(shown: Int, unit: Int, rule: Rounding) -> Range fails InvalidEntry {
+  if shown < 0 { fail :negative }
+  if unit < 1 { fail :unit_not_positive }
+  if shown % unit != 0 { fail :not_a_multiple_of_unit }
+
+  // These are the same for an odd unit, which has no ties.
+  with_tie = unit / 2
+  without_tie = (unit - 1) / 2
+  (below, above) = match rule {
+    :nearest => (with_tie, with_tie)
+    :half_up => (with_tie, without_tie)
+    :half_down => (without_tie, with_tie)
+    :half_even if shown / unit % 2 == 0 => (with_tie, with_tie)
+    :half_even => (without_tie, without_tie)
+    :down => (0, unit - 1)
+    :up => (unit - 1, 0)
+  }
+
+  Range { low: max(shown - below, 0), high: i128(shown) + above }
+}
