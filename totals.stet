@@ -10,3 +10,54 @@ pub type InvalidEntry = entry.InvalidEntry
 pub type Rounding = entry.Rounding
 pub type Range = range.Range
 pub type Side = range.Side
+
+// Refers to a node. `Int(id)` counts from 0 in the order that the nodes were added. Nothing ties an
+// Id to one tree, so use it only with the tree that it came from, or a copy of that.
+pub type Id = index of Tree.nodes
+
+// `stated` is what the node's own entry allows.
+type Node { name: Text, entry: Entry, stated: Range, parent: Size?, children: List<Size> = [] }
+
+// A hierarchy of quantities. A node that has children is exactly their sum.
+//
+// Every node is stored after its parent, so a plain loop can go up or down a tree of any depth.
+pub type Tree { nodes: List<Node> }
+
+// Starts a tree with its grand total.
+pub fn Tree.new(name: Str, entry: Entry) -> Tree fails InvalidEntry {
+  Tree { nodes: [Node { name, entry, stated: entry.range(), parent: none }] }
+}
+
+// Adds one of the parts that make up `parent`. A name is only a label, and needn't be unique.
+pub fn Tree.add(edit self, parent: Id, name: Str, entry: Entry) -> Id fails InvalidEntry {
+  require Int(parent) < @size()
+
+  stated = entry.range()
+  id = Id(@nodes.size)
+  @nodes[parent].children.push(Int(id))
+  @nodes.push(Node { name, entry, stated, parent: Int(parent) })
+  id
+}
+
+// Replaces a node's entry. To withdraw one, make it `:unknown`.
+pub fn Tree.set_entry(edit self, id: Id, entry: Entry) fails InvalidEntry {
+  require Int(id) < @size()
+
+  @nodes[id].stated = entry.range()
+  @nodes[id].entry = entry
+}
+
+pub fn Tree.root(self) -> Id { Id(0) }
+
+pub fn Tree.size(self) -> Size { @nodes.size }
+
+// Returns every node, in the order that they were added.
+pub fn Tree.ids(self) -> List<Id> { List.filled_by(@nodes.size, at => Id(at)) }
+
+pub fn Tree.name(self, id: Id) -> Str { @nodes[id].name }
+
+pub fn Tree.entry(self, id: Id) -> Entry { @nodes[id].entry }
+
+pub fn Tree.parent(self, id: Id) -> Id? { Id(try @nodes[id].parent) }
+
+pub fn Tree.children(self, id: Id) -> List<Id> { @nodes[id].children.map(child => Id(child)) }
