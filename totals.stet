@@ -5,6 +5,8 @@ pub module
 import ./entry
 import ./range
 
+part solve
+
 pub type Entry = entry.Entry
 pub type InvalidEntry = entry.InvalidEntry
 pub type Rounding = entry.Rounding

@@ -1,0 +1,103 @@
+// A slow model that's written from the spec's words. It tries every filling of a small tree, and
+// calls none of the package's arithmetic.
+import totals { Entry, Id, Rounding, Tree }
+
+pub fn allows(entry: Entry, value: i128) -> Bool {
+  value >= 0 and match entry {
+    :unknown => true
+    :exact(figure) => value == figure
+    :at_least(low) => value >= low
+    :at_most(high) => value <= high
+    :between(low, high) => low <= value <= high
+    :rounded(shown, unit, rule) => rounds_to(value, unit, rule).has(shown)
+  }
+}
+
+fn rounds_to(value: i128, unit: Int, rule: Rounding) -> List<i128> {
+  down = value - value % unit
+  up = down + unit
+  if value == down or rule == :down { return [down] }
+  if rule == :up or up - value < value - down { return [up] }
+  if value - down < up - value { return [down] }
+  match rule {
+    :half_up => [up]
+    :half_down => [down]
+    :half_even => if down / unit % 2 == 0 { [down] } else { [up] }
+    else => [down, up]
+  }
+}
+
+// Whether the figures add up and agree with every entry.
+pub fn agrees(tree: Tree, figures: [i128]) -> Bool {
+  figures.size == tree.size() and tree.ids().all(id => {
+    children = tree.children(id)
+    figure = figures[Int(id)]
+    allows(tree.entry(id), figure)
+      and (children.is_empty() or figure == children.sum(child => figures[Int(child)]))
+  })
+}
+
+// No small entry mentions a value this large, so a leaf that can reach it has no upper limit.
+const beyond: i128 = 9
+
+// Returns every consistent filling in which no leaf is over `beyond`.
+pub fn all_fillings(tree: Tree) -> List<List<i128>> {
+  var fillings: List<List<i128>> = [List.filled(tree.size(), i128(0))]
+  for id in tree.ids().reversed() {
+    children = tree.children(id)
+    var longer = List<List<i128>>()
+    for figures in fillings {
+      total = children.sum(child => figures[Int(child)])
+      for value in total..=if children.is_empty() { beyond } else { total } {
+        if not allows(tree.entry(id), value) { continue }
+        var next = copy figures
+        next[Int(id)] = value
+        longer.push(next)
+      }
+    }
+
+    fillings = longer
+  }
+
+  fillings
+}
+
+pub fn is_unbounded(tree: Tree, fillings: [List<i128>], id: Id) -> Bool {
+  children = tree.children(id)
+  if children.is_empty() { return fillings.any(figures => figures[Int(id)] == beyond) }
+  children.any(child => is_unbounded(tree, fillings, child))
+}
+
+pub type Small = Int where 0 <= it <= 4
+
+pub type SmallEntry =
+  | unknown
+  | exact(Small)
+  | at_least(Small)
+  | at_most(Small)
+  | between(low: Small, width: Small)
+  | rounded(steps: Small, rule: Rounding)
+
+fn SmallEntry.entry(self) -> Entry {
+  match self {
+    :unknown => :unknown
+    :exact(value) => :exact(value)
+    :at_least(low) => :at_least(low)
+    :at_most(high) => :at_most(high * 2)
+    :between(low, width) => :between(low, low + width)
+    :rounded(steps, rule) => :rounded(steps % 4 * 2, 2, rule)
+  }
+}
+
+// `parent` picks one of the nodes that came before.
+pub data SmallRow { parent: Small, entry: SmallEntry }
+pub data SmallTree { top: SmallEntry, rows: List<SmallRow> } where rows.size <= 5
+
+pub fn SmallTree.build(self) -> Tree {
+  var tree = Tree.new("n0", @top.entry())
+  for row in @rows {
+    _ = tree.add(Id(row.parent % tree.size()), "n{tree.size()}", row.entry.entry())
+  }
+
+  tree
+}
