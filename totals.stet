@@ -5,7 +5,7 @@ pub module
 import ./entry
 import ./range
 
-part solve
+part solve, fill
 
 pub type Entry = entry.Entry
 pub type InvalidEntry = entry.InvalidEntry

@@ -1,0 +1,45 @@
+import totals { Side, Tree }
+import ./model { SmallTree }
+import ./planted
+
+test "a filling has the least total, and favors earlier children" {
+  var tree = Tree.new("All", :between(10, 20))
+  north = tree.add(tree.root(), "North", :at_most(6))
+  _ = tree.add(tree.root(), "South", :unknown)
+  east = tree.add(tree.root(), "East", :at_least(1))
+  solution = tree.solve()
+  expect solution.filling().items == [10, 6, 3, 1]
+  expect solution.filling()[north] == 6
+  expect solution.filling_at(north, :low)?.items == [10, 0, 9, 1]
+  expect solution.filling_at(east, :high)?.items == [20, 0, 0, 20]
+}
+
+test "no filling is at an end that doesn't exist" {
+  tree = Tree.new("All", :at_least(5))
+  expect tree.solve().filling_at(tree.root(), :high) is none
+}
+
+fn expect_fillings_agree(tree: Tree) {
+  solution = tree.solve()
+  expect model.agrees(tree, solution.filling().items)
+  for id in tree.ids() {
+    for side in Side.all {
+      filling = solution.filling_at(id, side)
+      expect filling.map(figures => figures[id]) == solution.range(id).end(side)
+      if filling is some(figures) { expect model.agrees(tree, figures.items) }
+    }
+  }
+}
+
+test "a small tree has a filling at every end of every range" (small: SmallTree) {
+  tree = small.build()
+  if not model.all_fillings(tree).is_empty() { expect_fillings_agree(tree) }
+}
+
+test "a larger tree has them too, and its ranges hold the true figures" (seed: u64) {
+  sample = planted.plant(seed)
+  expect model.agrees(sample.tree, sample.truth)
+  expect_fillings_agree(sample.tree)
+  solution = sample.tree.solve()
+  expect sample.tree.ids().all(id => solution.range(id).has(sample.truth[Int(id)]))
+}
