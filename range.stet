@@ -3,6 +3,10 @@
 // One of a range's two ends.
 pub type Side = low | high
 
+pub fn Side.opposite(self) -> Side {
+  if self == :low { :high } else { :low }
+}
+
 // The numbers from `low` to `high`, including both. `high` is none if there's no upper limit.
 //
 // The ends are wider than the Int of an entry, so that any number of entries can be added up.

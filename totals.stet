@@ -5,7 +5,7 @@ pub module
 import ./entry
 import ./range
 
-part solve, fill
+part solve, fill, explain
 
 pub type Entry = entry.Entry
 pub type InvalidEntry = entry.InvalidEntry

@@ -1,6 +1,6 @@
 // A slow model that's written from the spec's words. It tries every filling of a small tree, and
 // calls none of the package's arithmetic.
-import totals { Entry, Id, Rounding, Tree }
+import totals { Bound, Entry, Id, Rounding, Tree }
 
 pub fn allows(entry: Entry, value: i128) -> Bool {
   value >= 0 and match entry {
@@ -100,4 +100,23 @@ pub fn SmallTree.build(self) -> Tree {
   }
 
   tree
+}
+
+// Whether a bound is one end of what its node's entry allows.
+pub fn is_stated(tree: Tree, bound: Bound) -> Bool {
+  entry = tree.entry(bound.node)
+  just_past = if bound.side == :low { bound.value - 1 } else { bound.value + 1 }
+  bound.name == tree.name(bound.node)
+    and allows(entry, bound.value)
+    and not allows(entry, just_past)
+}
+
+// Returns the tree with every entry withdrawn, apart from those that the bounds cite.
+pub fn keeping_only(tree: Tree, bounds: [Bound]) -> Tree {
+  var blanked = copy tree
+  for id in tree.ids() {
+    if not bounds.any(bound => bound.node == id) { blanked.set_entry(id, :unknown) }
+  }
+
+  blanked
 }
