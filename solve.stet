@@ -17,10 +17,8 @@ pub type Solution {
   ranges: List<Range>,
 }
 
-// This node's entry doesn't fit those under it.
-pub data Contradiction { node: Id }
-
-// Works out every node's range, in time proportional to the number of nodes.
+// Works out every node's range, in time proportional to the number of nodes. Fails if no filling
+// agrees with every entry.
 pub fn Tree.solve(self) -> Solution fails Contradiction {
   below = pass_up(self)
   siblings = sibling_sums(self, below)
@@ -67,7 +65,7 @@ fn pass_up(tree: Tree) -> List<Range> fails Contradiction {
   for at, node in reverse tree.nodes {
     if node.children.is_empty() { continue }
     parts = sum_of(node.children, below).range()
-    below[at] = node.stated.intersection(parts) else fail Contradiction { node: Id(at) }
+    below[at] = node.stated.intersection(parts) else fail contradiction_at(tree, below, at)
   }
 
   below

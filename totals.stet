@@ -5,7 +5,7 @@ pub module
 import ./entry
 import ./range
 
-part solve, fill, explain
+part solve, fill, explain, contradiction
 
 pub type Entry = entry.Entry
 pub type InvalidEntry = entry.InvalidEntry
