@@ -30,6 +30,11 @@ InvalidEntry is Shown {
 
 // Returns the values that this entry allows.
 pub fn Entry.range(self) -> Range fails InvalidEntry {
+  claim succeeds == @is_valid()
+  claim if succeeds {
+    every value: i128 { result.has(value) == @allows(value) }
+  }
+
   match self {
     :unknown => Range { low: 0, high: none }
     :exact(value) => bounded(value, value)
@@ -66,4 +71,42 @@ fn unrounded(shown: Int, unit: Int, rule: Rounding) -> Range fails InvalidEntry 
   }
 
   Range { low: max(shown - below, 0), high: i128(shown) + above }
+}
+
+// What an entry means. The package's claims rest on these definitions, which are never compiled.
+
+pub spec fn Entry.is_valid(self) -> Bool {
+  match self {
+    :unknown => true
+    :exact(figure) | :at_least(figure) | :at_most(figure) => figure >= 0
+    :between(low, high) => 0 <= low <= high
+    :rounded(shown, unit, _) => shown >= 0 and unit >= 1 and shown % unit == 0
+  }
+}
+
+pub spec fn Entry.allows(self, value: Int) -> Bool {
+  value >= 0 and match self {
+    :unknown => true
+    :exact(figure) => value == figure
+    :at_least(low) => value >= low
+    :at_most(high) => value <= high
+    :between(low, high) => low <= value <= high
+    :rounded(shown, unit, rule) => unit >= 1 and rounds_to(value, shown, unit, rule)
+  }
+}
+
+spec fn rounds_to(value: Int, shown: Int, unit: Int, rule: Rounding) -> Bool {
+  require unit >= 1
+
+  distance = max(value - shown, shown - value)
+  is_nearest = 2 * distance < unit
+  is_tie = 2 * distance == unit
+  match rule {
+    :nearest => is_nearest or is_tie
+    :half_up => is_nearest or (is_tie and shown > value)
+    :half_down => is_nearest or (is_tie and shown < value)
+    :half_even => is_nearest or (is_tie and shown / unit % 2 == 0)
+    :down => shown <= value and distance < unit
+    :up => shown >= value and distance < unit
+  }
 }

@@ -19,20 +19,37 @@ pub type Id = index of Tree.nodes
 
 // `stated` is what the node's own entry allows.
 type Node { name: Text, entry: Entry, stated: Range, parent: Size?, children: List<Size> = [] }
+  claim every value: i128 { @stated.has(value) == @entry.allows(value) }
 
 // A hierarchy of quantities. A node that has children is exactly their sum.
 //
 // Every node is stored after its parent, so a plain loop can go up or down a tree of any depth.
 pub type Tree { nodes: List<Node> }
+  claim is_linked(@nodes)
 
 // Starts a tree with its grand total.
 pub fn Tree.new(name: Str, entry: Entry) -> Tree fails InvalidEntry {
+  claim succeeds == entry.is_valid()
+  claim if succeeds { result.size() == 1 and result.entry(result.root()) == entry }
+
   Tree { nodes: [Node { name, entry, stated: entry.range(), parent: none }] }
 }
 
 // Adds one of the parts that make up `parent`. A name is only a label, and needn't be unique.
 pub fn Tree.add(edit self, parent: Id, name: Str, entry: Entry) -> Id fails InvalidEntry {
   require Int(parent) < @size()
+  claim succeeds == entry.is_valid()
+  claim if fails { identical(self, old self) }
+  claim if succeeds {
+    Int(result) == (old self).size()
+      and @size() == Int(result) + 1
+      and @entry(result) == entry
+      and @parent(result) == parent
+  }
+
+  claim every at, node in old @nodes {
+    @nodes[at].entry == node.entry and @nodes[at].parent == node.parent
+  }
 
   stated = entry.range()
   id = Id(@nodes.size)
@@ -44,6 +61,12 @@ pub fn Tree.add(edit self, parent: Id, name: Str, entry: Entry) -> Id fails Inva
 // Replaces a node's entry. To withdraw one, make it `:unknown`.
 pub fn Tree.set_entry(edit self, id: Id, entry: Entry) fails InvalidEntry {
   require Int(id) < @size()
+  claim succeeds == entry.is_valid()
+  claim @size() == (old self).size()
+  claim every at, node in old @nodes {
+    @nodes[at].entry == (if succeeds and at == Int(id) { entry } else { node.entry })
+      and @nodes[at].parent == node.parent
+  }
 
   @nodes[id].stated = entry.range()
   @nodes[id].entry = entry
@@ -63,3 +86,22 @@ pub fn Tree.entry(self, id: Id) -> Entry { @nodes[id].entry }
 pub fn Tree.parent(self, id: Id) -> Id? { Id(try @nodes[id].parent) }
 
 pub fn Tree.children(self, id: Id) -> List<Id> { @nodes[id].children.map(child => Id(child)) }
+
+// Whether the nodes form one tree, in which each is listed once as a child of its parent.
+spec fn is_linked(nodes: [Node]) -> Bool {
+  nodes.size > 0 and every at, node in nodes {
+    (if node.parent is some(parent) {
+      parent < at and nodes[parent].children.has(at)
+    } else {
+      at == 0
+    })
+      and (every child in node.children { at < child < nodes.size and nodes[child].parent == at })
+      and is_increasing(node.children)
+  }
+}
+
+spec fn is_increasing(parts: [Size]) -> Bool {
+  every j in 0..parts.size {
+    every i in 0..j { parts[i] < parts[j] }
+  }
+}
