@@ -16,10 +16,15 @@ pub type Solution {
   // What each node could be, going by every entry.
   ranges: List<Range>,
 }
+  claim is_passed_up_from(@tree.nodes, @below, 0)
+  claim are_sibling_sums(@tree.nodes, @below, @siblings)
+  claim is_passed_down_to(@tree.nodes, @below, @siblings, @ranges, @tree.nodes.size)
 
 // Works out every node's range, in time proportional to the number of nodes. Fails if no filling
 // agrees with every entry.
 pub fn Tree.solve(self) -> Solution fails Contradiction {
+  claim if succeeds { identical(result.tree, self) }
+
   below = pass_up(self)
   siblings = sibling_sums(self, below)
   ranges = pass_down(self, below, siblings)
@@ -27,10 +32,27 @@ pub fn Tree.solve(self) -> Solution fails Contradiction {
 }
 
 // Returns exactly the values that the node has in the consistent fillings.
-pub fn Solution.range(self, id: Id) -> Range { @ranges[Int(id)] }
+pub fn Solution.range(self, id: Id) -> Range {
+  require Int(id) < @tree.size()
+  claim every figures: List<i128> {
+    if @tree.agrees(figures) { result.has(figures[Int(id)]) }
+  } by {
+    range_holds_figure(self, figures, Int(id))
+  }
+
+  @ranges[Int(id)]
+}
 
 // Returns the node's value, if it can have only one.
 pub fn Solution.known(self, id: Id) -> i128? {
+  require Int(id) < @tree.size()
+  claim (result is not none) == (@range(id).end(:low) == @range(id).end(:high))
+  claim if result is some(value) {
+    every figures: List<i128> {
+      if @tree.agrees(figures) { figures[Int(id)] == value }
+    }
+  }
+
   possible = @range(id)
   if possible.high == possible.low { possible.low } else { none }
 }
@@ -38,9 +60,19 @@ pub fn Solution.known(self, id: Id) -> i128? {
 // A sum of ranges. It counts those that have no upper end, so that one can be taken out again.
 type Sum { low: i128 = 0, finite_high: i128 = 0, unbounded: Size = 0 }
 
+spec fn Sum.is_of(self, parts: [Size], ranges: [Range]) -> Bool {
+  @low == lows(parts, ranges)
+    and @finite_high == highs(parts, ranges)
+    and @unbounded == unbounded(parts, ranges)
+}
+
 fn sum_of(parts: [Size], ranges: [Range]) -> Sum {
+  claim result.is_of(parts, ranges)
+
   var sum = Sum {}
-  for part in parts {
+  for done, part in parts {
+    invariant sum.is_of(parts[..done], ranges)
+
     sum.low += ranges[part].low
     if ranges[part].high is some(high) { sum.finite_high += high } else { sum.unbounded += 1 }
   }
@@ -61,27 +93,47 @@ fn Sum.range(self) -> Range {
 }
 
 fn pass_up(tree: Tree) -> List<Range> fails Contradiction {
+  claim if succeeds { is_passed_up_from(tree.nodes, result, 0) }
+
   var below = tree.nodes.map(node => node.stated)
   for at, node in reverse tree.nodes {
+    invariant is_passed_up_from(tree.nodes, below, at)
+    invariant every earlier in 0..at { below[earlier] == tree.nodes[earlier].stated }
+
     if node.children.is_empty() { continue }
+    spec before = below
     parts = sum_of(node.children, below).range()
     below[at] = node.stated.intersection(parts) else fail contradiction_at(tree, below, at)
+    prove every later in at..tree.nodes.size {
+      is_passed_up(tree.nodes[later], below, below[later])
+    } by {
+      same_ranges(tree.nodes[later].children, before, below)
+    }
   }
 
   below
 }
 
 fn sibling_sums(tree: Tree, below: [Range]) -> List<Range> {
+  proved require below.size == tree.nodes.size
+  claim are_sibling_sums(tree.nodes, below, result)
+
   sums = tree.nodes.map(node => sum_of(node.children, below))
   List.filled_by(tree.nodes.size, at => {
     parent = tree.nodes[at].parent else return Range { low: 0, high: 0 }
+    proof split_ranges(tree.nodes[parent].children, at, below)
     sums[parent].without(below[at]).range()
   })
 }
 
 fn pass_down(tree: Tree, below: [Range], siblings: [Range]) -> List<Range> {
+  proved require below.size == tree.nodes.size, siblings.size == tree.nodes.size
+  claim is_passed_down_to(tree.nodes, below, siblings, result, tree.nodes.size)
+
   var ranges = copy below
   for at, node in tree.nodes {
+    invariant is_passed_down_to(tree.nodes, below, siblings, ranges, at)
+
     parent = node.parent else continue
     left = ranges[parent].minus(siblings[at]) else panic("a parent has room for its children")
     ranges[at] = below[at].intersection(left) else panic("a parent's range fits its children's")

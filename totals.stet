@@ -6,6 +6,7 @@ import ./entry
 import ./range
 
 part solve, fill, explain, contradiction
+part proofs/sums, proofs/passes
 
 pub type Entry = entry.Entry
 pub type InvalidEntry = entry.InvalidEntry
@@ -86,6 +87,26 @@ pub fn Tree.entry(self, id: Id) -> Entry { @nodes[id].entry }
 pub fn Tree.parent(self, id: Id) -> Id? { Id(try @nodes[id].parent) }
 
 pub fn Tree.children(self, id: Id) -> List<Id> { @nodes[id].children.map(child => Id(child)) }
+
+// Whether there's a figure for each node, none is negative, and each parent's is the sum of its
+// children's.
+pub spec fn Tree.adds_up(self, figures: [i128]) -> Bool {
+  figures.size == @nodes.size and every at, node in @nodes {
+    figures[at] >= 0
+      and (node.children.is_empty() or figures[at] == total_of(node.children, figures))
+  }
+}
+
+// Whether the figures are a consistent filling: they add up, and agree with every entry.
+pub spec fn Tree.agrees(self, figures: [i128]) -> Bool {
+  @adds_up(figures) and every at, node in @nodes { node.entry.allows(figures[at]) }
+}
+
+spec fn figure_at(figures: [i128], at: Int) -> Int { figures.get(at) else 0 }
+
+spec fn total_of(parts: [Size], figures: [i128]) -> Int {
+  parts.sum(part => figure_at(figures, part))
+}
 
 // Whether the nodes form one tree, in which each is listed once as a child of its parent.
 spec fn is_linked(nodes: [Node]) -> Bool {
