@@ -7,21 +7,51 @@ pub type Filling = SideTable<Id, i128>
 
 // Returns one consistent filling. It isn't an estimate: the grand total is as small as it can be,
 // and where there's a choice, earlier children get as much as they can.
-pub fn Solution.filling(self) -> Filling { Filling { items: fill(@tree, @below) } }
+pub fn Solution.filling(self) -> Filling {
+  claim @tree.agrees(result.items)
+
+  Filling { items: fill(@tree, @below) }
+}
 
 // Returns a consistent filling in which a node is at one end of its range. Returns none for the
 // high end of a range that has no upper limit.
 pub fn Solution.filling_at(self, id: Id, side: Side) -> Filling? {
+  require Int(id) < @tree.size()
+  claim (result is none) == (@range(id).end(side) is none)
+  claim if result is some(filling) {
+    @tree.agrees(filling.items) and @range(id).end(side) == filling[id]
+  }
+
   Filling { items: fill(@tree, @pinned(Int(id), try @range(id).end(side))) }
 }
 
 // Narrows `below` to one value for the node, and to one that suits it for each node above it.
 fn Solution.pinned(self, node: Size, value: i128) -> List<Range> {
+  proved require node < @ranges.size, @ranges[node].has(value)
+  claim is_plan(@tree.nodes, result) and result[node].low == value and result[node].high == value
+
   var plan = copy @below, at = node, figure = value
   plan[at] = Range { low: figure, high: figure }
+  proof narrow_plan(@tree, @below, plan, at)
   while @tree.nodes[at].parent is some(parent) {
+    invariant at <= node and is_plan_except(@tree.nodes, plan, @tree.nodes[at].parent)
+    invariant @ranges[at].has(figure) and plan[at].low == figure and plan[at].high == figure
+    invariant plan[node].low == value and plan[node].high == value
+    invariant every other in 0..plan.size {
+      plan[other] == @below[other] or other == at or (@tree.nodes[other].parent else 0) >= at
+    }
+
+    spec before = plan
+    proof {
+      children = @tree.nodes[parent].children
+      split_ranges(children, at, plan)
+      split_ranges(children, at, @below)
+      same_ranges(all_but(children, at), plan, @below)
+    }
+
     figure = max(@ranges[parent].low, figure + @siblings[at].low)
     plan[parent] = Range { low: figure, high: figure }
+    proof narrow_plan(@tree, before, plan, parent)
     at = parent
   }
 
@@ -31,9 +61,22 @@ fn Solution.pinned(self, node: Size, value: i128) -> List<Range> {
 // Picks a figure from each node's range in `plan`. Whatever is picked for a node, its children's
 // ranges have to be able to add up to it.
 fn fill(tree: Tree, plan: [Range]) -> List<i128> {
+  proved require is_plan(tree.nodes, plan)
+  claim tree.agrees(result) and every at, allowed in plan { allowed.has(result[at]) }
+
   var figures = plan.map(allowed => allowed.low)
   for at, node in tree.nodes {
-    if not node.children.is_empty() { share_out(figures[at], node.children, plan, edit figures) }
+    invariant is_filled_to(tree.nodes, plan, figures, at)
+
+    if node.children.is_empty() { continue }
+    spec before = figures
+    share_out(figures[at], node.children, plan, edit figures)
+    prove every earlier in 0..at {
+      total_of(tree.nodes[earlier].children, figures)
+        == total_of(tree.nodes[earlier].children, before)
+    } by {
+      same_figures(tree.nodes[earlier].children, before, figures)
+    }
   }
 
   figures
@@ -41,11 +84,33 @@ fn fill(tree: Tree, plan: [Range]) -> List<i128> {
 
 // Gives each part the least that it can have, and then as much of the rest as it can take.
 fn share_out(total: i128, parts: [Size], plan: [Range], edit figures: List<i128>) {
+  proved require figures.size == plan.size,
+    is_increasing(parts),
+    parts.all(part => part < plan.size)
+  proved require can_add_up_to(parts, plan, total)
+  claim figures.size == plan.size and total_of(parts, figures) == total
+  claim every at in 0..plan.size {
+    if parts.has(at) { plan[at].has(figures[at]) } else { figures[at] == (old figures)[at] }
+  }
+
   var spare = total - sum_of(parts, plan).low
-  for part in parts {
+  for done, part in parts {
+    invariant figures.size == plan.size and spare >= 0
+    invariant total_of(parts[..done], figures) + lows(parts[done..], plan) + spare == total
+    invariant can_add_up_to(parts[done..], plan, lows(parts[done..], plan) + spare)
+    invariant every at in 0..plan.size {
+      if parts[..done].has(at) {
+        plan[at].has(figures[at])
+      } else {
+        figures[at] == (old figures)[at]
+      }
+    }
+
+    spec before = figures
     allowed = plan[part]
     extra = if allowed.high is some(high) { min(spare, high - allowed.low) } else { spare }
     figures[part] = allowed.low + extra
     spare -= extra
+    proof same_figures(parts[..done], before, figures)
   }
 }
