@@ -20,26 +20,39 @@ pub fn Contradiction.nodes(self) -> List<Id> { [@total.node] + @parts.map(part =
 
 // Explains why a node's entry has no value in common with the sum of its children's ranges.
 fn contradiction_at(tree: Tree, below: [Range], at: Size) -> Contradiction {
+  proved require at < tree.nodes.size, not tree.nodes[at].children.is_empty()
+  proved require is_passed_up_from(tree.nodes, below, at + 1), conflicts(tree.nodes[at], below)
+  claim result.is_real(tree)
+
   node = tree.nodes[at]
   if node.stated.high is some(high) and high < sum_of(node.children, below).low {
-    return Contradiction {
-      total: Bound { node: Id(at), name: node.name, side: :high, value: high },
-      parts: fewest_exceeding(bounds_behind(tree, below, node.children, :low), high),
-    }
+    total = Bound { node: Id(at), name: node.name, side: :high, value: high }
+    parts = fewest_exceeding(bounds_behind(tree, below, node.children, :low), high)
+    proof cannot_all_hold(tree, total, parts)
+    return Contradiction { total, parts }
   }
 
   // All of these are needed, since a part with no upper bound could make up the shortfall.
-  Contradiction {
-    total: Bound { node: Id(at), name: node.name, side: :low, value: node.stated.low },
-    parts: bounds_behind(tree, below, node.children, :high),
-  }
+  total = Bound { node: Id(at), name: node.name, side: :low, value: node.stated.low }
+  parts = bounds_behind(tree, below, node.children, :high)
+  proof cannot_all_hold(tree, total, parts)
+  Contradiction { total, parts }
 }
 
 // Keeps only as many of the largest bounds as it takes to add up to more than `limit`.
 fn fewest_exceeding(take bounds: List<Bound>, limit: i128) -> List<Bound> {
+  claim value_of(result) > limit and every bound in result { (old bounds).has(bound) }
+  claim every figures: List<i128> {
+    if figures.all(figure => figure >= 0) {
+      cited_total(result, figures) <= cited_total(old bounds, figures)
+    }
+  }
+
   bounds.sort_by(bound => -bound.value)
   var total: i128 = 0, needed: Size = 0
   while total <= limit {
+    invariant needed <= bounds.size and total == value_of(bounds[..needed])
+
     total += bounds[needed].value
     needed += 1
   }
@@ -47,4 +60,16 @@ fn fewest_exceeding(take bounds: List<Bound>, limit: i128) -> List<Bound> {
   bounds.truncate(needed)
   bounds.sort_by(bound => bound.node)
   bounds
+}
+
+// Whether the bounds are what the entries say, and no figures that add up agree with those entries.
+pub spec fn Contradiction.is_real(self, tree: Tree) -> Bool {
+  tree.states_all([@total], @total.side)
+    and tree.states_all(@parts, @total.side.opposite())
+    and not @total.side.admits(@total.value, value_of(@parts))
+    and every figures: List<i128> {
+      not (tree.adds_up(figures)
+        and tree.allows_at([@total], figures)
+        and tree.allows_at(@parts, figures))
+    }
 }

@@ -28,28 +28,99 @@ Explanation is Shown {
 // Returns entries that force one end of a node's range, none of which could be left out. Returns
 // none for the high end of a range that has no upper limit.
 pub fn Solution.explain(self, id: Id, side: Side) -> Explanation? {
+  require Int(id) < @tree.size()
+  claim result?.bound.value == @range(id).end(side)
+  claim if result is some(why) {
+    why.bound.node == id
+      and why.bound.side == side
+      and @tree.states_all(why.added, side)
+      and @tree.states_all(why.subtracted, side.opposite())
+      and why.bound.value == value_of(why.added) - value_of(why.subtracted)
+  }
+
+  // The entries that are cited force the bound by themselves.
+  claim if result is some(why) {
+    every figures: List<i128> {
+      if @tree.adds_up(figures)
+          and @tree.allows_at(why.added, figures)
+          and @tree.allows_at(why.subtracted, figures) {
+        side.admits(why.bound.value, figures[Int(id)])
+      }
+    }
+  }
+
   value = try @range(id).end(side)
 
   // While a bound came from above, it's the parent's bound less what the siblings take.
   var source = Int(id), others = List<Size>()
   while @ranges[source].end(side) != @below[source].end(side) {
+    invariant source < @tree.nodes.size and all_have_end(others, @below, side.opposite())
+    invariant @ranges[source].end(side) is some(end)
+      and end == value + ends(others, @below, side.opposite())
+    invariant every figures: List<i128> {
+      if @tree.adds_up(figures) {
+        figures[source] == figures[Int(id)] + total_of(others, figures)
+      }
+    }
+
     parent = @tree.nodes[source].parent else panic("nothing is passed down to the root")
+    proof split_ranges(@tree.nodes[parent].children, source, @below)
+    prove every figures: List<i128> {
+      if @tree.adds_up(figures) {
+        figures[parent]
+          == figures[source] + total_of(all_but(@tree.nodes[parent].children, source), figures)
+      }
+    } by {
+      split_figures(@tree.nodes[parent].children, source, figures)
+    }
+
     others.append(@tree.nodes[parent].children.filter(child => child != source))
     source = parent
   }
 
-  Explanation {
-    bound: Bound { node: id, name: @tree.name(id), side, value },
-    added: bounds_behind(@tree, @below, [source], side),
-    subtracted: bounds_behind(@tree, @below, others, side.opposite()),
+  added = bounds_behind(@tree, @below, [source], side)
+  subtracted = bounds_behind(@tree, @below, others, side.opposite())
+  prove every figures: List<i128> {
+    if @tree.adds_up(figures)
+        and @tree.allows_at(added, figures)
+        and @tree.allows_at(subtracted, figures) {
+      side.admits(value, figures[Int(id)])
+    }
+  } by {
+    cited_total_is_limited(@tree, added, side, figures)
+    cited_total_is_limited(@tree, subtracted, side.opposite(), figures)
   }
+
+  Explanation { bound: Bound { node: id, name: @tree.name(id), side, value }, added, subtracted }
 }
 
 // Returns the stated bounds that add up to one end of the parts' ranges in `below`, in the order
 // that their nodes were added. Every part has to have that end.
 fn bounds_behind(tree: Tree, below: [Range], parts: [Size], side: Side) -> List<Bound> {
+  proved require below.size == tree.nodes.size
+  proved require every part in parts { is_passed_up_from(tree.nodes, below, part) }
+  claim tree.states_all(result, side) and value_of(result) == ends(parts, below, side)
+  claim every figures: List<i128> {
+    if tree.adds_up(figures) {
+      accounts_for(cited_total(result, figures), total_of(parts, figures), side)
+    }
+  }
+
   var pending = copy parts, bounds = List<Bound>()
   while pending.pop() is some(at) {
+    invariant every part in pending { is_passed_up_from(tree.nodes, below, part) }
+    invariant tree.states_all(bounds, side)
+    invariant value_of(bounds) + ends(pending, below, side) == ends(parts, below, side)
+    invariant every figures: List<i128> {
+      if tree.adds_up(figures) {
+        accounts_for(
+          cited_total(bounds, figures) + total_of(pending, figures),
+          total_of(parts, figures),
+          side,
+        )
+      }
+    }
+
     node = tree.nodes[at]
     value = below[at].end(side) else panic("a sum has an end only if its parts all do")
     if node.stated.end(side) != value {
@@ -76,3 +147,23 @@ fn listed(bounds: [Bound]) -> Text {
 
   text
 }
+
+// The claims above are written in terms of these definitions, which are never compiled.
+
+// Whether each bound is the end, on this side, of what its node's entry allows.
+pub spec fn Tree.states_all(self, bounds: [Bound], side: Side) -> Bool {
+  every bound in bounds {
+    Int(bound.node) < @nodes.size
+      and bound.side == side
+      and @nodes[bound.node].stated.end(side) == bound.value
+  }
+}
+
+// Whether the figures agree with the entries that the bounds cite, whatever other entries say.
+pub spec fn Tree.allows_at(self, bounds: [Bound], figures: [i128]) -> Bool {
+  every bound in bounds {
+    Int(bound.node) < @nodes.size and @entry(bound.node).allows(figure_at(figures, Int(bound.node)))
+  }
+}
+
+spec fn value_of(bounds: [Bound]) -> Int { bounds.sum(bound => bound.value) }

@@ -48,3 +48,8 @@ pub fn Range.minus(self, taken: Range) -> Range? {
   high = @high else return Range { low, high: none }
   if high < taken.low { none } else { Range { low, high: high - taken.low } }
 }
+
+// Whether `value` is on the right side of `limit`, which is a range's end on this side.
+pub spec fn Side.admits(self, limit: Int, value: Int) -> Bool {
+  if self == :low { value >= limit } else { value <= limit }
+}

@@ -24,6 +24,12 @@ pub type Solution {
 // agrees with every entry.
 pub fn Tree.solve(self) -> Solution fails Contradiction {
   claim if succeeds { identical(result.tree, self) }
+  claim if fails Contradiction(found) { found.is_real(self) }
+
+  // A tree that can be filled in is never refused.
+  claim if fails {
+    every figures: List<i128> { not @agrees(figures) }
+  }
 
   below = pass_up(self)
   siblings = sibling_sums(self, below)
@@ -94,6 +100,7 @@ fn Sum.range(self) -> Range {
 
 fn pass_up(tree: Tree) -> List<Range> fails Contradiction {
   claim if succeeds { is_passed_up_from(tree.nodes, result, 0) }
+  claim if fails Contradiction(found) { found.is_real(tree) }
 
   var below = tree.nodes.map(node => node.stated)
   for at, node in reverse tree.nodes {

@@ -6,7 +6,7 @@ import ./entry
 import ./range
 
 part solve, fill, explain, contradiction
-part proofs/sums, proofs/passes, proofs/plans
+part proofs/sums, proofs/passes, proofs/plans, proofs/bounds
 
 pub type Entry = entry.Entry
 pub type InvalidEntry = entry.InvalidEntry
