@@ -108,6 +108,7 @@ fn bounds_behind(tree: Tree, below: [Range], parts: [Size], side: Side) -> List<
 
   var pending = copy parts, bounds = List<Bound>()
   while pending.pop() is some(at) {
+    decreases subtree_sizes(tree, pending)
     invariant every part in pending { is_passed_up_from(tree.nodes, below, part) }
     invariant tree.states_all(bounds, side)
     invariant value_of(bounds) + ends(pending, below, side) == ends(parts, below, side)
@@ -124,6 +125,7 @@ fn bounds_behind(tree: Tree, below: [Range], parts: [Size], side: Side) -> List<
     node = tree.nodes[at]
     value = below[at].end(side) else panic("a sum has an end only if its parts all do")
     if node.stated.end(side) != value {
+      proof children_are_smaller(tree, at, node.children.size)
       pending.extend(node.children)
     } else if side == :high or value > 0 {
       bounds.push(Bound { node: Id(at), name: node.name, side, value })
