@@ -114,3 +114,13 @@ fn share_out(total: i128, parts: [Size], plan: [Range], edit figures: List<i128>
     proof same_figures(parts[..done], before, figures)
   }
 }
+
+// A range has no gaps: each of its values is in some consistent filling. So if it has no upper end,
+// the node really has no upper limit.
+pub proof fn every_value_occurs(solution: Solution, id: Id, value: i128) {
+  require Int(id) < solution.tree.size(), solution.range(id).has(value)
+
+  spec figures = fill(solution.tree, solution.pinned(Int(id), value))
+
+  claim solution.tree.agrees(figures) and figures[Int(id)] == value
+}

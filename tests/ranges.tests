@@ -64,6 +64,7 @@ test "the ranges are those of trying every filling" (small: SmallTree) {
     low = values.min() else panic("there is a filling")
     high = if model.is_unbounded(tree, fillings, id) { none } else { values.max() }
     expect solution.range(id) == Range { low, high }
+    if high is some(top) { expect Set.of(values).size == top - low + 1 }
     expect solution.known(id) == if values.all(value => value == low) { some(low) } else { none }
   }
 }
