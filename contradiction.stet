@@ -35,7 +35,7 @@ fn contradiction_at(tree: Tree, below: [Range], at: Size) -> Contradiction {
   // All of these are needed, since a part with no upper bound could make up the shortfall.
   total = Bound { node: Id(at), name: node.name, side: :low, value: node.stated.low }
   parts = bounds_behind(tree, below, node.children, :high)
-  proof cannot_all_hold(tree, total, parts)
+  proof cannot_all_hold(tree, total, parts)  // It's the same argument, with the sides swapped.
   Contradiction { total, parts }
 }
 

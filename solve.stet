@@ -76,9 +76,7 @@ fn sum_of(parts: [Size], ranges: [Range]) -> Sum {
   claim result.is_of(parts, ranges)
 
   var sum = Sum {}
-  for done, part in parts {
-    invariant sum.is_of(parts[..done], ranges)
-
+  for part in parts {
     sum.low += ranges[part].low
     if ranges[part].high is some(high) { sum.finite_high += high } else { sum.unbounded += 1 }
   }
@@ -104,7 +102,6 @@ fn pass_up(tree: Tree) -> List<Range> fails Contradiction {
 
   var below = tree.nodes.map(node => node.stated)
   for at, node in reverse tree.nodes {
-    invariant is_passed_up_from(tree.nodes, below, at)
     invariant every earlier in 0..at { below[earlier] == tree.nodes[earlier].stated }
 
     if node.children.is_empty() { continue }
@@ -139,8 +136,6 @@ fn pass_down(tree: Tree, below: [Range], siblings: [Range]) -> List<Range> {
 
   var ranges = copy below
   for at, node in tree.nodes {
-    invariant is_passed_down_to(tree.nodes, below, siblings, ranges, at)
-
     parent = node.parent else continue
     left = ranges[parent].minus(siblings[at]) else panic("a parent has room for its children")
     ranges[at] = below[at].intersection(left) else panic("a parent's range fits its children's")

@@ -67,6 +67,7 @@ proof fn below_holds_figure(tree: Tree, below: [Range], figures: [i128], at: Siz
     below_holds_figure(tree, below, figures, child)
   }
 
+  // So their total, which is this node's figure, is in the sum of their ranges.
   total_is_in_sum(children, below, figures)
 }
 
@@ -80,6 +81,8 @@ proof fn range_holds_figure(solution: Solution, figures: [i128], at: Size) {
   if solution.tree.nodes[at].parent is some(parent) {
     children = solution.tree.nodes[parent].children
     range_holds_figure(solution, figures, parent)
+
+    // The figure is the parent's less the siblings', and each of those is in its own range.
     prove every child in children { below[child].has(figures[child]) } by {
       below_holds_figure(solution.tree, below, figures, child)
     }

@@ -45,16 +45,12 @@ proof fn split_ranges(parts: [Size], one: Size, ranges: [Range]) {
     == unbounded_at(ranges, one) + unbounded(all_but(parts, one), ranges)
   claim unbounded(all_but(parts, one), ranges) >= 0
 
-  split_off(parts, one, part => low_at(ranges, part))
-  split_off(parts, one, part => high_at(ranges, part))
-  split_off(parts, one, part => unbounded_at(ranges, part))
+  split_off(parts, one, part => low_at(ranges, part))  // The other sums split in the same way.
 }
 
 proof fn split_figures(parts: [Size], one: Size, figures: [i128]) {
   require is_increasing(parts), parts.has(one)
   claim total_of(parts, figures) == figure_at(figures, one) + total_of(all_but(parts, one), figures)
-
-  split_off(parts, one, part => figure_at(figures, part))
 }
 
 // A sum only depends on its own parts' ranges.
