@@ -30,7 +30,7 @@ pub fn Range.end(self, side: Side) -> i128? {
 }
 
 // Returns the values that are in both ranges, or none if there aren't any.
-pub fn Range.intersection(self, other: Range) -> Range? {
+internal fn Range.intersection(self, other: Range) -> Range? {
   low = max(@low, other.low)
   high = if @high is some(a) and other.high is some(b) {
     some(min(a, b))
@@ -43,7 +43,7 @@ pub fn Range.intersection(self, other: Range) -> Range? {
 
 // Returns what a total in this range can leave once a part in `taken` is removed from it, or none
 // if that part is always too large.
-pub fn Range.minus(self, taken: Range) -> Range? {
+internal fn Range.minus(self, taken: Range) -> Range? {
   low = if taken.high is some(most) { max(@low - most, 0) } else { 0 }
   high = @high else return Range { low, high: none }
   if high < taken.low { none } else { Range { low, high: high - taken.low } }
