@@ -15,3 +15,17 @@
 5. The entries in a contradiction really can't all hold, and a tree that can be filled in is never
    refused.
 6. The entries that explain a bound are enough to force it, without the others.
+
+## Other rules
+- A node has one entry. Where two reports give the same quantity, put the second on an only child.
+- A name is only a label, so two nodes may share one.
+- `filling` makes the grand total as small as it can be, and gives earlier children as much as they
+  can take.
+- A bound that a node's own entry gives is explained by that entry alone. A lower bound of 0 cites
+  nothing.
+- Of several contradictions, the one reported is at the latest node added whose entry doesn't fit
+  those under it. If the parts are too large, it blames the largest first, until they're over.
+- Cited entries are listed in the order that their nodes were added, though an explanation has those
+  that it adds before those that it subtracts.
+- A solution keeps its own copy of the tree, so later edits don't change it.
+- Ids are 32 bits, so adding more than 2^32 nodes panics.

@@ -1,3 +1,100 @@
 # totals
-Fills in the blanks in a hierarchy where children add up to their parent, giving exact values or
-tight ranges and isolating contradictions.
+A Stet package that fills in the blanks in a hierarchy where children add up to their parent. Give
+it a tree of nonnegative whole numbers, each exact, bounded, rounded or unknown. It finds the tight
+range of every node, explains any bound by the entries behind it, and produces a complete set of
+figures. If the entries can't all hold, it says which ones conflict.
+
+Add it to your project with `stet add PATH_TO_THIS_FOLDER local/totals`, and then:
+
+```stet
+import local/totals { Tree }
+
+fn main() {
+  var tree = Tree.new("Town", :rounded(1200, 100, :half_up))
+  north = tree.add(tree.root(), "North", :exact(700))
+  south = tree.add(tree.root(), "South", :unknown)
+  _ = tree.add(north, "Harbor", :exact(450))
+  hills = tree.add(north, "Hills", :unknown)
+
+  solution = tree.solve()
+  if solution.known(hills) is some(value) { Console.print("Hills is {value}") }
+  Console.print("South is {solution.range(south)}, such as {solution.filling()[south]}")
+  if solution.explain(south, :high) is some(why) { Console.print("{why}") }
+
+  tree.set_entry(hills, :at_least(300))
+  _ = tree.solve() catch contradiction { Console.print("{contradiction}") }
+}
+```
+```text
+Hills is 250
+South is 450 to 549, such as 450
+South is at most 549, because Town is at most 1249 and North is at least 700
+North is at most 700, but its parts come to at least 750, because Harbor is at least 450 and Hills is at least 300
+```
+demo/main.stet is a longer example, which `stet run demo/main.stet` builds and runs.
+
+**A node's children are all of it.** If a report lists only some parts of a total, add an `:unknown`
+child for the rest.
+
+## Entries
+| Entry | Allows |
+|-|-|
+| `:unknown` | 0 or more |
+| `:exact(7)` | 7 |
+| `:at_least(7)`, `:at_most(7)`, `:between(3, 7)` | Those values, including the ends |
+| `:rounded(1200, 100, :nearest)` | 1150 to 1250. Use it if you don't know how ties were rounded |
+| The same with `:half_up`, `:half_down` or `:half_even` | 1150 to 1249, 1151 to 1250, or 1150 to 1250 (but 1251 to 1349 for 1300) |
+| The same with `:down` or `:up` | 1200 to 1299, or 1101 to 1200 |
+
+A negative figure, bounds in the wrong order, a unit under 1, or a rounded figure that isn't a
+multiple of its unit fails with `InvalidEntry`, and leaves the tree as it was.
+
+## Calls
+| Call | What it does |
+|-|-|
+| `Tree.new(name, entry)` | Starts a tree with its grand total, whose id is `tree.root()` |
+| `tree.add(parent, name, entry)` | Adds a part, and returns its `Id` |
+| `tree.set_entry(id, entry)` | Replaces an entry, or withdraws it with `:unknown` |
+| `tree.size()`, `ids()`, `name(id)`, `entry(id)`, `parent(id)`, `children(id)` | Read the tree |
+| `tree.solve()` | Returns a `Solution`, or fails with a `Contradiction` |
+| `solution.range(id)` | Returns a `Range`, with a `low`, and a `high` that's none if there's no limit |
+| `solution.known(id)` | Returns the value if the range holds one number, and otherwise none |
+| `solution.explain(id, side)` | Returns an `Explanation` of the `:low` or `:high` end: the entries' bounds that are `added` and `subtracted` to get it |
+| `solution.filling()` | Returns a figure for every node, as `filling[id]`. It's consistent, but it isn't an estimate |
+| `solution.filling_at(id, side)` | Returns a filling in which the node is at that end of its range |
+| `contradiction.nodes()` | Lists the entries that conflict. Its `total` and `parts` have their bounds |
+
+`explain` and `filling_at` return none only for the high end of a range that has no limit. Entries
+are `Int`s and results are `i128`s, so that totals don't overflow. An `Id` belongs to the tree that
+returned it. In another tree it names some other node, or panics.
+
+A tree can be of any depth. `solve` and the fillings take time in proportion to its size, and
+explanations and contradictions also sort the entries that they cite.
+
+## What's proved
+A *consistent filling* gives every node a figure, so that the figures add up and agree with every
+entry. For every tree:
+- A range holds the node's figure in every consistent filling.
+- Ranges are tight. `filling_at` gives a consistent filling at each finite end, and the values in
+  between occur too.
+- A value is known exactly when its range holds one number, and every consistent filling has it.
+- `filling` is consistent.
+- No figures that add up agree with all of the entries in a contradiction, so a tree that has a
+  consistent filling is never refused.
+- The entries in an explanation force its bound without any others, and add up to it as stated.
+- An entry allows just the values that its definition in entry.stet does, and is refused only if
+  it's invalid.
+- No call loops forever.
+
+The proofs cover calls that return or fail, and don't rule out a panic. That sums fit in an `i128`,
+and that the package's internal checks never trip, is checked at run time, and tested on trees of a
+million nodes with the largest figures.
+
+## What's only tested
+- Every entry in an explanation or a contradiction is needed: without any one, the bound is weaker
+  or the contradiction is gone. It may not be the smallest such set.
+- The names and wording in messages, the order of the entries cited, and `contradiction.nodes()`.
+- Which of the consistent fillings is chosen.
+
+The tests also compare the ranges and contradictions of small trees with a search of every filling,
+and the rounding rules with those of Stet's standard library.
