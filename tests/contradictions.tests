@@ -41,6 +41,32 @@ test "a contradiction in one branch doesn't blame anything outside it" {
   expect contradiction_in(tree)?.nodes() == [north, harbor]
 }
 
+test "of several contradictions, the one at the latest node is reported" {
+  var tree = Tree.new("All", :at_most(5))
+  north = tree.add(tree.root(), "North", :exact(10))
+  harbor = tree.add(north, "Harbor", :exact(10))
+  south = tree.add(tree.root(), "South", :exact(10))
+  delta = tree.add(south, "Delta", :exact(9))
+  docks = tree.add(harbor, "Docks", :exact(50))
+
+  // Harbor's is deeper and larger, and has the latest part, but South was added after Harbor.
+  expect contradiction_in(tree)?.nodes() == [south, delta]
+  tree.set_entry(delta, :unknown)
+  expect contradiction_in(tree)?.nodes() == [harbor, docks]
+  tree.set_entry(docks, :unknown)
+  expect contradiction_in(tree)?.nodes() == [tree.root(), north]
+}
+
+test "the largest parts are blamed first, and of equal ones the earliest" {
+  var tree = Tree.new("All", :exact(10))
+  parts = [2, 4, 4, 7, 4].map(figure => tree.add(tree.root(), "Part", :exact(figure)))
+  expect contradiction_in(tree)?.nodes() == [tree.root(), parts[1], parts[3]]
+
+  // Parts that only reach the total aren't over it.
+  tree.set_entry(tree.root(), :exact(11))
+  expect contradiction_in(tree)?.nodes() == [tree.root(), parts[1], parts[2], parts[3]]
+}
+
 test "figures that only disagree by their rounding don't conflict" {
   var tree = Tree.new("All", :rounded(100, 100, :nearest))
   for _ in 0..3 {
@@ -57,6 +83,7 @@ fn expect_isolated(tree: Tree, contradiction: Contradiction, can_be_filled: fn(T
   cited = [contradiction.total] + contradiction.parts
   expect contradiction.nodes() == cited.map(bound => bound.node)
   expect cited.all(bound => model.is_stated(tree, bound))
+  expect contradiction.nodes()[1..].is_sorted()
   expect not can_be_filled(model.keeping_only(tree, cited))
   for at in 0..cited.size {
     expect can_be_filled(model.keeping_only(tree, cited[..at] + cited[at + 1..]))
@@ -67,6 +94,12 @@ test "no filling fits the entries blamed, and one fits if any is withdrawn" (sma
   tree = small.build()
   contradiction = contradiction_in(tree) else return
   expect_isolated(tree, contradiction, blanked => not model.all_fillings(blanked).is_empty())
+}
+
+test "the total blamed is the latest node whose branch has no filling" (small: SmallTree) {
+  tree = small.build()
+  latest = tree.ids().last_where(id => model.all_fillings(model.branch(tree, id)).is_empty())
+  expect contradiction_in(tree)?.total.node == latest
 }
 
 test "a misprint in a larger tree is among the entries blamed" (seed: u64) {

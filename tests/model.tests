@@ -120,3 +120,16 @@ pub fn keeping_only(tree: Tree, bounds: [Bound]) -> Tree {
 
   blanked
 }
+
+// Returns a node and all that's under it, as a tree of its own.
+pub fn branch(tree: Tree, top: Id) -> Tree {
+  var kept = Tree.new(tree.name(top), tree.entry(top)), originals: List<Id> = [top]
+  for id in tree.ids() {
+    if tree.parent(id) is some(parent) and originals.find(parent) is some(at) {
+      _ = kept.add(Id(at), tree.name(id), tree.entry(id))
+      originals.push(id)
+    }
+  }
+
+  kept
+}
