@@ -28,9 +28,14 @@ InvalidEntry is Shown {
   }
 }
 
+pub proof fn each_reason_has_its_own_message(a: InvalidEntry, b: InvalidEntry) {
+  claim (a.text() == b.text()) == (a == b)
+}
+
 // Returns the values that this entry allows.
 pub fn Entry.range(self) -> Range fails InvalidEntry {
   claim succeeds == @is_valid()
+  claim if fails InvalidEntry(reason) { @has_fault(reason) }
   claim if succeeds {
     every value: i128 { result.has(value) == @allows(value) }
   }
@@ -81,6 +86,18 @@ pub spec fn Entry.is_valid(self) -> Bool {
     :exact(figure) | :at_least(figure) | :at_most(figure) => figure >= 0
     :between(low, high) => 0 <= low <= high
     :rounded(shown, unit, _) => shown >= 0 and unit >= 1 and shown % unit == 0
+  }
+}
+
+pub spec fn Entry.has_fault(self, reason: InvalidEntry) -> Bool {
+  match self {
+    :unknown => false
+    :exact(figure) | :at_least(figure) | :at_most(figure) => reason == :negative and figure < 0
+    :between(low, high) =>
+      (reason == :negative and min(low, high) < 0) or (reason == :low_above_high and low > high)
+    :rounded(shown, unit, _) => (reason == :negative and shown < 0)
+      or (reason == :unit_not_positive and unit < 1)
+      or (reason == :not_a_multiple_of_unit and unit >= 1 and shown % unit != 0)
   }
 }
 

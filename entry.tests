@@ -16,6 +16,14 @@ test "an entry that makes no sense is refused" {
   expect Entry.rounded(1234, 100, :nearest).range() fails :not_a_multiple_of_unit
 }
 
+test "each message says what's wrong" {
+  expect "{InvalidEntry.negative}" == "a figure can't be negative"
+  expect "{InvalidEntry.low_above_high}" == "the lower bound is above the upper bound"
+  expect "{InvalidEntry.unit_not_positive}" == "a rounding unit has to be at least 1"
+  expect "{InvalidEntry.not_a_multiple_of_unit}"
+    == "a rounded figure has to be a multiple of its unit"
+}
+
 test "a rounded figure can stand for more than the largest Int" {
   top = Int.max_value()
   expect Entry.rounded(top, top, :down).range() == Range { low: top, high: i128(top) * 2 - 1 }

@@ -33,7 +33,12 @@ pub type Tree { nodes: List<Node> }
 // Starts a tree with its grand total.
 pub fn Tree.new(name: Str, entry: Entry) -> Tree fails InvalidEntry {
   claim succeeds == entry.is_valid()
-  claim if succeeds { result.size() == 1 and result.entry(result.root()) == entry }
+  claim if fails InvalidEntry(reason) { entry.has_fault(reason) }
+  claim if succeeds {
+    result.size() == 1
+      and result.name(result.root()) == name
+      and result.entry(result.root()) == entry
+  }
 
   Tree { nodes: [Node { name, entry, stated: entry.range(), parent: none }] }
 }
@@ -42,16 +47,19 @@ pub fn Tree.new(name: Str, entry: Entry) -> Tree fails InvalidEntry {
 pub fn Tree.add(edit self, parent: Id, name: Str, entry: Entry) -> Id fails InvalidEntry {
   require Int(parent) < @size()
   claim succeeds == entry.is_valid()
-  claim if fails { identical(self, old self) }
+  claim if fails InvalidEntry(reason) { entry.has_fault(reason) and identical(self, old self) }
   claim if succeeds {
     Int(result) == (old self).size()
       and @size() == Int(result) + 1
+      and @name(result) == name
       and @entry(result) == entry
       and @parent(result) == parent
   }
 
   claim every at, node in old @nodes {
-    @nodes[at].entry == node.entry and @nodes[at].parent == node.parent
+    @nodes[at].name == node.name
+      and @nodes[at].entry == node.entry
+      and @nodes[at].parent == node.parent
   }
 
   stated = entry.range()
@@ -65,9 +73,11 @@ pub fn Tree.add(edit self, parent: Id, name: Str, entry: Entry) -> Id fails Inva
 pub fn Tree.set_entry(edit self, id: Id, entry: Entry) fails InvalidEntry {
   require Int(id) < @size()
   claim succeeds == entry.is_valid()
+  claim if fails InvalidEntry(reason) { entry.has_fault(reason) and identical(self, old self) }
   claim @size() == (old self).size()
   claim every at, node in old @nodes {
     @nodes[at].entry == (if succeeds and at == Int(id) { entry } else { node.entry })
+      and @nodes[at].name == node.name
       and @nodes[at].parent == node.parent
   }
 
@@ -80,7 +90,11 @@ pub fn Tree.root(self) -> Id { Id(0) }
 pub fn Tree.size(self) -> Size { @nodes.size }
 
 // Returns every node, in the order that they were added.
-pub fn Tree.ids(self) -> List<Id> { List.filled_by(@nodes.size, at => Id(at)) }
+pub fn Tree.ids(self) -> List<Id> {
+  claim result.size == @size() and every at, id in result { Int(id) == at }
+
+  List.filled_by(@nodes.size, at => Id(at))
+}
 
 pub fn Tree.name(self, id: Id) -> Str { @nodes[id].name }
 
@@ -88,7 +102,16 @@ pub fn Tree.entry(self, id: Id) -> Entry { @nodes[id].entry }
 
 pub fn Tree.parent(self, id: Id) -> Id? { Id(try @nodes[id].parent) }
 
-pub fn Tree.children(self, id: Id) -> List<Id> { @nodes[id].children.map(child => Id(child)) }
+// Returns the parts that were added to a node, in the order that they were added.
+pub fn Tree.children(self, id: Id) -> List<Id> {
+  claim every other: Id {
+    result.has(other) == (Int(other) < @size() and @parent(other) == id)
+  }
+
+  claim every at in 1..result.size { result[at - 1] < result[at] }
+
+  @nodes[id].children.map(child => Id(child))
+}
 
 // Whether there's a figure for each node, none is negative, and each parent's is the sum of its
 // children's.

@@ -1,4 +1,5 @@
-import totals { Tree }
+import totals { Entry, Id, Tree }
+import ./model { SmallTree }
 
 test "a tree gives back what was put in it" {
   var tree = Tree.new("All", :exact(10))
@@ -24,4 +25,18 @@ test "an invalid entry changes nothing" {
   expect tree.set_entry(tree.root(), :rounded(15, 10, :up)) fails :not_a_multiple_of_unit
   expect tree.size() == 1 and tree.children(tree.root()).is_empty()
   expect tree.entry(tree.root()) == :exact(10)
+}
+
+fn rows(tree: Tree) -> List<(Text, Entry, Id?, List<Id>)> {
+  tree.ids().map(id => (Text(tree.name(id)), tree.entry(id), tree.parent(id), tree.children(id)))
+}
+
+test "setting an entry changes that entry and nothing else" (small: SmallTree, entry: Entry) {
+  before = small.build()
+  for id in before.ids() {
+    var tree = copy before, expected = rows(before)
+    expected[Int(id)].1 = entry
+    tree.set_entry(id, entry) catch _ { expected = rows(before) }
+    expect rows(tree) == expected
+  }
 }
