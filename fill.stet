@@ -9,6 +9,17 @@ pub type Filling = SideTable<Id, i128>
 // and where there's a choice, earlier children get as much as they can.
 pub fn Solution.filling(self) -> Filling {
   claim @tree.agrees(result.items)
+  claim every figures: List<i128> {
+    if @tree.agrees(figures) { result[@tree.root()] <= figures[0] }
+  } by {
+    below_holds_figure(@tree, @below, figures, 0)
+  }
+
+  claim every figures: List<i128> {
+    if @tree.agrees(figures) { @tree.favors_earlier_children(result.items, figures) }
+  } by {
+    greedy_favors_earlier(@tree, @below, result.items, figures)
+  }
 
   Filling { items: fill(@tree, @below) }
 }
@@ -62,10 +73,13 @@ fn Solution.pinned(self, node: Size, value: i128) -> List<Range> {
 fn fill(tree: Tree, plan: [Range]) -> List<i128> {
   proved require is_plan(tree.nodes, plan)
   claim tree.agrees(result) and every at, allowed in plan { allowed.has(result[at]) }
+  claim result[0] == plan[0].low
+  claim every node in tree.nodes { is_greedy(node.children, plan, result) }
 
   var figures = plan.map(allowed => allowed.low)
   for at, node in tree.nodes {
-    invariant is_filled_to(tree.nodes, plan, figures, at)
+    invariant is_filled_to(tree.nodes, plan, figures, at) and figures[0] == plan[0].low
+    invariant every earlier in 0..at { is_greedy(tree.nodes[earlier].children, plan, figures) }
 
     if node.children.is_empty() { continue }
     spec before = figures
@@ -88,6 +102,7 @@ fn share_out(total: i128, parts: [Size], plan: [Range], edit figures: List<i128>
     parts.all(part => part < plan.size)
   proved require can_add_up_to(parts, plan, total)
   claim figures.size == plan.size and total_of(parts, figures) == total
+  claim is_greedy(parts, plan, figures)
   claim every at in 0..plan.size {
     if parts.has(at) { plan[at].has(figures[at]) } else { figures[at] == (old figures)[at] }
   }
@@ -95,6 +110,8 @@ fn share_out(total: i128, parts: [Size], plan: [Range], edit figures: List<i128>
   var spare = total - sum_of(parts, plan).low
   for done, part in parts {
     invariant figures.size == plan.size and spare >= 0
+    invariant is_greedy(parts[..done], plan, figures)
+    invariant spare == 0 or every i in 0..done { is_full(parts[i], plan, figures) }
     invariant total_of(parts[..done], figures) + lows(parts[done..], plan) + spare == total
     invariant can_add_up_to(parts[done..], plan, lows(parts[done..], plan) + spare)
     invariant every at in 0..plan.size {
@@ -111,6 +128,20 @@ fn share_out(total: i128, parts: [Size], plan: [Range], edit figures: List<i128>
     figures[part] = allowed.low + extra
     spare -= extra
     proof same_figures(parts[..done], before, figures)
+  }
+}
+
+// Whether `other` gives a child more than `chosen` does only by raising its parent, or by giving
+// less to an earlier child.
+pub spec fn Tree.favors_earlier_children(self, chosen: [i128], other: [i128]) -> Bool {
+  every at, node in @nodes {
+    every position, child in node.children {
+      figure_at(other, child) <= figure_at(chosen, child)
+        or figure_at(other, at) > figure_at(chosen, at)
+        or any i in 0..position {
+          figure_at(other, node.children[i]) < figure_at(chosen, node.children[i])
+        }
+    }
   }
 }
 

@@ -55,3 +55,49 @@ spec fn is_filled_to(nodes: [Node], plan: [Range], figures: [i128], end: Int) ->
       }
   }
 }
+
+spec fn is_full(part: Size, plan: [Range], figures: [i128]) -> Bool {
+  plan.get(part)?.high is some(high) and figure_at(figures, part) == high
+}
+
+// Whether a part has more than its least only if those before it have all that they can take.
+spec fn is_greedy(parts: [Size], plan: [Range], figures: [i128]) -> Bool {
+  every j in 0..parts.size {
+    every i in 0..j {
+      figure_at(figures, parts[j]) == low_at(plan, parts[j]) or is_full(parts[i], plan, figures)
+    }
+  }
+}
+
+proof fn total_is_larger(parts: [Size], a: [i128], b: [i128], position: Size) {
+  require every i in 0..parts.size { figure_at(a, parts[i]) <= figure_at(b, parts[i]) }
+  require position < parts.size, figure_at(a, parts[position]) < figure_at(b, parts[position])
+  claim total_of(parts, a) < total_of(parts, b)
+
+  sum_without(parts, position, part => figure_at(a, part))
+  sum_without(parts, position, part => figure_at(b, part))
+  sum_le(parts.without(position), part => figure_at(a, part), part => figure_at(b, part))
+}
+
+// If a child has room for more, the later ones are at their least, and have nothing to give it.
+proof fn greedy_favors_earlier(tree: Tree, below: [Range], chosen: [i128], other: [i128]) {
+  require is_passed_up_from(tree.nodes, below, 0), tree.agrees(chosen), tree.agrees(other)
+  require every node in tree.nodes { is_greedy(node.children, below, chosen) }
+  claim tree.favors_earlier_children(chosen, other)
+
+  prove every at in 0..tree.nodes.size { below[at].has(other[at]) } by {
+    below_holds_figure(tree, below, other, at)
+  }
+
+  prove every at, node in tree.nodes {
+    every position, child in node.children {
+      if figure_at(other, child) > figure_at(chosen, child) and every i in 0..position {
+        figure_at(other, node.children[i]) >= figure_at(chosen, node.children[i])
+      } {
+        figure_at(other, at) > figure_at(chosen, at)
+      }
+    }
+  } by {
+    total_is_larger(node.children, chosen, other, position)
+  }
+}

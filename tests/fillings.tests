@@ -14,6 +14,25 @@ test "a filling has the least total, and favors earlier children" {
   expect solution.filling_at(east, :high)?.items == [20, 0, 0, 20]
 }
 
+test "a total with no upper limit is still as small as it can be" {
+  var tree = Tree.new("All", :at_least(5))
+  expect tree.solve().filling().items == [5]
+
+  _ = tree.add(tree.root(), "North", :unknown)
+  south = tree.add(tree.root(), "South", :at_least(2))
+  expect tree.solve().filling().items == [5, 3, 2]
+
+  tree.set_entry(south, :at_least(8))
+  expect tree.solve().filling().items == [8, 0, 8]
+}
+
+test "of the fillings with the least total, it gives earlier nodes most" (small: SmallTree) {
+  tree = small.build()
+  fillings = model.all_fillings(tree)
+  least = fillings.map(figures => figures[0]).min() else return
+  expect tree.solve().filling().items == fillings.filter(figures => figures[0] == least).max()
+}
+
 test "no filling is at an end that doesn't exist" {
   tree = Tree.new("All", :at_least(5))
   expect tree.solve().filling_at(tree.root(), :high) is none
