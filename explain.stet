@@ -32,6 +32,7 @@ pub fn Solution.explain(self, id: Id, side: Side) -> Explanation? {
   claim result?.bound.value == @range(id).end(side)
   claim if result is some(why) {
     why.bound.node == id
+      and why.bound.name == @tree.name(id)
       and why.bound.side == side
       and @tree.states_all(why.added, side)
       and @tree.states_all(why.subtracted, side.opposite())
@@ -49,12 +50,33 @@ pub fn Solution.explain(self, id: Id, side: Side) -> Explanation? {
     }
   }
 
+  // A lower bound of 0 cites nothing. Any other that the node's own entry gives cites that alone.
+  claim if result is some(why) {
+    if side == :low and why.bound.value == 0 {
+      why.added.is_empty() and why.subtracted.is_empty()
+    } else if @tree.states_all([why.bound], side) {
+      why.added == [why.bound] and why.subtracted.is_empty()
+    }
+  }
+
+  claim if result is some(why) {
+    is_in_node_order(why.added) and is_in_node_order(why.subtracted)
+  }
+
   value = try @range(id).end(side)
+  spec is_own = @tree.nodes[id].stated.end(side) == value
+  prove is_within(@below[Int(id)], @tree.nodes[id].stated)
+  prove is_within(@ranges[Int(id)], @below[Int(id)])
+  prove if is_own { is_one_own_bound(@tree, @below, [Int(id)], side) }
 
   // While a bound came from above, it's the parent's bound less what the siblings take.
   var source = Int(id), others = List<Size>()
   while @ranges[source].end(side) != @below[source].end(side) {
     invariant source < @tree.nodes.size and all_have_end(others, @below, side.opposite())
+    invariant if @ranges[Int(id)].end(side) == @below[Int(id)].end(side) {
+      source == Int(id) and others.is_empty()
+    }
+
     invariant @ranges[source].end(side) is some(end)
       and end == value + ends(others, @below, side.opposite())
     invariant every figures: List<i128> {
@@ -80,6 +102,10 @@ pub fn Solution.explain(self, id: Id, side: Side) -> Explanation? {
 
   added = bounds_behind(@tree, @below, [source], side)
   subtracted = bounds_behind(@tree, @below, others, side.opposite())
+  prove if is_own and (side == :high or value > 0) {
+    subtracted.is_empty() and added.size == 1 and added[0].node == id and added[0].value == value
+  }
+
   prove every figures: List<i128> {
     if @tree.adds_up(figures)
         and @tree.allows_at(added, figures)
@@ -100,6 +126,13 @@ fn bounds_behind(tree: Tree, below: [Range], parts: [Size], side: Side) -> List<
   proved require below.size == tree.nodes.size
   proved require every part in parts { is_passed_up_from(tree.nodes, below, part) }
   claim tree.states_all(result, side) and value_of(result) == ends(parts, below, side)
+  claim is_in_node_order(result) and every bound in result { side == :high or bound.value > 0 }
+  claim if parts.is_empty() { result.is_empty() }
+  claim if is_one_own_bound(tree, below, parts, side) {
+    result.size == (if side == :low and below[parts[0]].low == 0 { 0 } else { 1 })
+      and every bound in result { Int(bound.node) == parts[0] }
+  }
+
   claim every figures: List<i128> {
     if tree.adds_up(figures) {
       accounts_for(cited_total(result, figures), total_of(parts, figures), side)
@@ -111,6 +144,13 @@ fn bounds_behind(tree: Tree, below: [Range], parts: [Size], side: Side) -> List<
     decreases subtree_sizes(tree, pending)
     invariant every part in pending { is_passed_up_from(tree.nodes, below, part) }
     invariant tree.states_all(bounds, side)
+    invariant every bound in bounds { side == :high or bound.value > 0 }
+    invariant if parts.is_empty() or is_one_own_bound(tree, below, parts, side) {
+      pending.size + bounds.size <= parts.size
+        and (every part in pending { part == parts[0] })
+        and every bound in bounds { Int(bound.node) == parts[0] }
+    }
+
     invariant value_of(bounds) + ends(pending, below, side) == ends(parts, below, side)
     invariant every figures: List<i128> {
       if tree.adds_up(figures) {
@@ -152,10 +192,11 @@ fn listed(bounds: [Bound]) -> Text {
 
 // The claims above are written in terms of these definitions, which are never compiled.
 
-// Whether each bound is the end, on this side, of what its node's entry allows.
+// Whether each bound has its node's name, and is the end on this side of what that entry allows.
 pub spec fn Tree.states_all(self, bounds: [Bound], side: Side) -> Bool {
   every bound in bounds {
     Int(bound.node) < @nodes.size
+      and bound.name == @nodes[bound.node].name
       and bound.side == side
       and @nodes[bound.node].stated.end(side) == bound.value
   }
@@ -169,3 +210,7 @@ pub spec fn Tree.allows_at(self, bounds: [Bound], figures: [i128]) -> Bool {
 }
 
 spec fn value_of(bounds: [Bound]) -> Int { bounds.sum(bound => bound.value) }
+
+pub spec fn is_in_node_order(bounds: [Bound]) -> Bool {
+  every at in 1..bounds.size { bounds[at - 1].node <= bounds[at].node }
+}

@@ -10,6 +10,14 @@ spec fn all_have_end(parts: [Size], ranges: [Range], side: Side) -> Bool {
   side == :low or unbounded(parts, ranges) == 0
 }
 
+// Whether there's just one part, whose own entry gives it this end.
+spec fn is_one_own_bound(tree: Tree, below: [Range], parts: [Size], side: Side) -> Bool {
+  parts.size == 1
+    and parts[0] < tree.nodes.size
+    and parts[0] < below.size
+    and tree.nodes[parts[0]].stated.end(side) == below[parts[0]].end(side)
+}
+
 // The sum of the figures for the nodes that the bounds are about.
 spec fn cited_total(bounds: [Bound], figures: [i128]) -> Int {
   bounds.sum(bound => figure_at(figures, Int(bound.node)))

@@ -40,6 +40,15 @@ test "an entry of zero is cited for an upper bound, and not for a lower one" {
   expect why(tree.solve(), tree.root(), :high) == "no bound"
 }
 
+test "a node's own entry is cited, even if its children or its parent give the same bound" {
+  var tree = Tree.new("All", :exact(7))
+  north = tree.add(tree.root(), "North", :exact(7))
+  _ = tree.add(north, "Harbor", :exact(3))
+  _ = tree.add(north, "Hills", :exact(4))
+  expect why(tree.solve(), north, :low) == "North is at least 7, by its own entry"
+  expect why(tree.solve(), north, :high) == "North is at most 7, by its own entry"
+}
+
 fn expect_explained(tree: Tree, id: Id, side: Side) {
   solution = tree.solve()
   end = solution.range(id).end(side)
@@ -55,6 +64,14 @@ fn expect_explained(tree: Tree, id: Id, side: Side) {
 
   cited = explanation.added + explanation.subtracted
   expect cited.all(entry => model.is_stated(tree, entry))
+  expect explanation.added.map(entry => entry.node).is_sorted()
+  expect explanation.subtracted.map(entry => entry.node).is_sorted()
+  if side == :low and bound.value == 0 {
+    expect cited.is_empty()
+  } else if model.is_stated(tree, bound) {
+    expect cited == [bound]
+  }
+
   expect model.keeping_only(tree, cited).solve().range(id).end(side) == end
   for at in 0..cited.size {
     fewer = cited[..at] + cited[at + 1..]
