@@ -141,7 +141,7 @@ fn bounds_behind(tree: Tree, below: [Range], parts: [Size], side: Side) -> List<
 
   var pending = copy parts, bounds = List<Bound>()
   while pending.pop() is some(at) {
-    decreases subtree_sizes(tree, pending)
+    decreases branch_sizes(tree, pending)
     invariant every part in pending { is_passed_up_from(tree.nodes, below, part) }
     invariant tree.states_all(bounds, side)
     invariant every bound in bounds { side == :high or bound.value > 0 }
@@ -165,7 +165,7 @@ fn bounds_behind(tree: Tree, below: [Range], parts: [Size], side: Side) -> List<
     node = tree.nodes[at]
     value = below[at].end(side) else panic("a sum has an end only if its parts all do")
     if node.stated.end(side) != value {
-      proof children_are_smaller(tree, at, node.children.size)
+      proof children_are_smaller(tree, at)
       pending.extend(node.children)
     } else if side == :high or value > 0 {
       bounds.push(Bound { node: Id(at), name: node.name, side, value })

@@ -8,7 +8,7 @@ import ./entry
 import ./range
 
 part solve, fill, explain, contradiction
-part proofs/sums, proofs/passes, proofs/plans, proofs/bounds
+part proofs/sums, proofs/branches, proofs/passes, proofs/plans, proofs/bounds
 
 pub type Entry = entry.Entry
 pub type InvalidEntry = entry.InvalidEntry

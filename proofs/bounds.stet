@@ -63,30 +63,3 @@ proof fn cannot_all_hold(tree: Tree, total: Bound, parts: List<Bound>) {
     cited_total_is_limited(tree, parts, total.side.opposite(), figures)
   }
 }
-
-// Counts a node and all that's under its first few children.
-spec fn size_with_children(tree: Tree, at: Int, count: Int) -> Int {
-  decreases (tree.nodes.size - at, count)
-  claim result >= 1
-
-  if not 0 <= at < tree.nodes.size or not 0 < count <= tree.nodes[at].children.size { return 1 }
-  child = tree.nodes[at].children[count - 1]
-  size_with_children(tree, at, count - 1)
-    + size_with_children(tree, child, tree.nodes[child].children.size)
-}
-
-spec fn subtree_size(tree: Tree, at: Int) -> Int {
-  size_with_children(tree, at, tree.nodes.get(at)?.children.size else 0)
-}
-
-// The number of nodes that a search from these parts may still visit.
-spec fn subtree_sizes(tree: Tree, parts: [Size]) -> Int {
-  parts.sum(part => subtree_size(tree, part))
-}
-
-proof fn children_are_smaller(tree: Tree, at: Size, count: Size) {
-  require at < tree.nodes.size, count <= tree.nodes[at].children.size
-  claim subtree_sizes(tree, tree.nodes[at].children[..count]) < size_with_children(tree, at, count)
-
-  if count > 0 { children_are_smaller(tree, at, count - 1) }
-}
