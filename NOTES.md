@@ -15,6 +15,7 @@
 5. The entries in a contradiction really can't all hold, and a tree that can be filled in is never
    refused.
 6. The entries that explain a bound are enough to force it, without the others.
+7. No call panics, if its ids are in the tree and there's room for what it adds.
 
 ## Other rules
 - A node has one entry. Where two reports give the same quantity, put the second on an only child.
@@ -28,4 +29,5 @@
 - Cited entries are listed in the order that their nodes were added, though an explanation has those
   that it adds before those that it subtracts.
 - A solution keeps its own copy of the tree, so later edits don't change it.
-- Ids are 32 bits, so adding more than 2^32 nodes panics.
+- Ids are 32 bits, so a tree has at most `max_size` nodes, which is 2^32. `add` requires room.
+- A `Contradiction` that a caller builds or edits can't have a part below 0 or above 2^64.

@@ -6,6 +6,8 @@ part of totals
 // under `total`. Either their lower bounds add up to more than its upper bound, or they make up the
 // whole of it and their upper bounds add up to less than its lower bound.
 pub data Contradiction { total: Bound, parts: List<Bound> }
+  // Anyone can build one of these, and its message adds the parts up.
+  where parts.all(part => 0 <= part.value <= entry_limit)
 
 Contradiction is Shown {
   fn text(self) -> Text {
@@ -19,12 +21,14 @@ Contradiction is Shown {
 pub fn Contradiction.nodes(self) -> List<Id> { [@total.node] + @parts.map(part => part.node) }
 
 // Explains why a node's entry has no value in common with the sum of its children's ranges.
+// allow(slow-guard): the parts have just been sorted, so one more pass over them costs little.
 fn contradiction_at(tree: Tree, below: [Range], at: Size) -> Contradiction {
   proved require at < tree.nodes.size, not tree.nodes[at].children.is_empty()
   proved require is_passed_up_from(tree.nodes, below, at + 1), conflicts(tree.nodes[at], below)
   claim result.is_real(tree)
 
   node = tree.nodes[at]
+  proof children_fit(tree, below, at)
   if node.stated.high is some(high) and high < sum_of(node.children, below).low {
     total = Bound { node: Id(at), name: node.name, side: :high, value: high }
     parts = fewest_exceeding(bounds_behind(tree, below, node.children, :low), high)
@@ -41,6 +45,8 @@ fn contradiction_at(tree: Tree, below: [Range], at: Size) -> Contradiction {
 
 // Keeps only as many of the largest bounds as it takes to add up to more than `limit`.
 fn fewest_exceeding(take bounds: List<Bound>, limit: i128) -> List<Bound> {
+  proved require 0 <= limit <= entry_limit, limit < value_of(bounds)
+  proved require every bound in bounds { 0 <= bound.value <= entry_limit }
   claim value_of(result) > limit and every bound in result { (old bounds).has(bound) }
   claim every figures: List<i128> {
     if figures.all(figure => figure >= 0) {

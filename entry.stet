@@ -14,6 +14,9 @@ pub type Entry =
   | between(low: Int, high: Int)
   | rounded(shown: Int, unit: Int, rule: Rounding)
 
+// No end of an entry's range is larger than this. A rounded figure can stand for twice an Int.
+internal const entry_limit: i128 = 1 << 64
+
 // An entry that makes no sense by itself, whatever the rest of the tree says.
 pub type InvalidEntry = negative | low_above_high | unit_not_positive | not_a_multiple_of_unit
 
@@ -39,6 +42,8 @@ pub fn Entry.range(self) -> Range fails InvalidEntry {
   claim if succeeds {
     every value: i128 { result.has(value) == @allows(value) }
   }
+
+  claim if succeeds { result.ends_by(entry_limit) }
 
   match self {
     :unknown => Range { low: 0, high: none }

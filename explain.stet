@@ -124,7 +124,11 @@ pub fn Solution.explain(self, id: Id, side: Side) -> Explanation? {
 // that their nodes were added. Every part has to have that end.
 fn bounds_behind(tree: Tree, below: [Range], parts: [Size], side: Side) -> List<Bound> {
   proved require below.size == tree.nodes.size
-  proved require every part in parts { is_passed_up_from(tree.nodes, below, part) }
+  proved require every part in parts {
+    part < below.size and is_passed_up_from(tree.nodes, below, part)
+  }
+
+  proved require all_have_end(parts, below, side)
   claim tree.states_all(result, side) and value_of(result) == ends(parts, below, side)
   claim is_in_node_order(result) and every bound in result { side == :high or bound.value > 0 }
   claim if parts.is_empty() { result.is_empty() }
@@ -142,7 +146,11 @@ fn bounds_behind(tree: Tree, below: [Range], parts: [Size], side: Side) -> List<
   var pending = copy parts, bounds = List<Bound>()
   while pending.pop() is some(at) {
     decreases branch_sizes(tree, pending)
-    invariant every part in pending { is_passed_up_from(tree.nodes, below, part) }
+    invariant every part in pending {
+      part < below.size and is_passed_up_from(tree.nodes, below, part)
+    }
+
+    invariant all_have_end(pending, below, side)
     invariant tree.states_all(bounds, side)
     invariant every bound in bounds { side == :high or bound.value > 0 }
     invariant if parts.is_empty() or is_one_own_bound(tree, below, parts, side) {

@@ -33,12 +33,16 @@ pub fn Solution.filling_at(self, id: Id, side: Side) -> Filling? {
     @tree.agrees(filling.items) and @range(id).end(side) == filling[id]
   }
 
+  proof range_fits(self, Int(id))
   Filling { items: fill(@tree, @pinned(Int(id), try @range(id).end(side))) }
 }
 
+// The largest value that leaves room in an i128 for the totals above it.
+const pin_limit = i128.max_value() - total_limit
+
 // Narrows `below` to one value for the node, and to one that suits it for each node above it.
 fn Solution.pinned(self, node: Size, value: i128) -> List<Range> {
-  proved require node < @ranges.size, @ranges[node].has(value)
+  proved require node < @ranges.size, @ranges[node].has(value), value <= pin_limit
   claim is_plan(@tree.nodes, result) and result[node].low == value and result[node].high == value
 
   var plan = copy @below, at = node, figure = value
@@ -48,6 +52,7 @@ fn Solution.pinned(self, node: Size, value: i128) -> List<Range> {
     invariant at <= node and is_plan_except(@tree.nodes, plan, @tree.nodes[at].parent)
     invariant @ranges[at].has(figure) and plan[at].low == figure and plan[at].high == figure
     invariant plan[node].low == value and plan[node].high == value
+    invariant figure - @below[at].low <= pin_limit
     invariant every other in 0..plan.size {
       plan[other] == @below[other] or other == at or (@tree.nodes[other].parent else 0) >= at
     }
@@ -56,6 +61,8 @@ fn Solution.pinned(self, node: Size, value: i128) -> List<Range> {
     proof {
       children = @tree.nodes[parent].children
       split_ranges(children, at, plan)
+      split_ranges(children, at, @below)
+      range_fits(self, parent)
       same_ranges(all_but(children, at), plan, @below)
     }
 
@@ -107,7 +114,7 @@ fn share_out(total: i128, parts: [Size], plan: [Range], edit figures: List<i128>
     if parts.has(at) { plan[at].has(figures[at]) } else { figures[at] == (old figures)[at] }
   }
 
-  var spare = total - sum_of(parts, plan).low
+  var spare = total - parts.sum(part => plan[part].low)
   for done, part in parts {
     invariant figures.size == plan.size and spare >= 0
     invariant is_greedy(parts[..done], plan, figures)
@@ -146,9 +153,9 @@ pub spec fn Tree.favors_earlier_children(self, chosen: [i128], other: [i128]) ->
 }
 
 // A range has no gaps: each of its values is in some consistent filling. So if it has no upper end,
-// the node really has no upper limit.
+// the node can be as large as a filling has room for.
 pub proof fn every_value_occurs(solution: Solution, id: Id, value: i128) {
-  require Int(id) < solution.tree.size(), solution.range(id).has(value)
+  require Int(id) < solution.tree.size(), solution.range(id).has(value), value <= pin_limit
 
   spec figures = fill(solution.tree, solution.pinned(Int(id), value))
 

@@ -53,3 +53,6 @@ internal fn Range.minus(self, taken: Range) -> Range? {
 pub spec fn Side.admits(self, limit: Int, value: Int) -> Bool {
   if self == :low { value >= limit } else { value <= limit }
 }
+
+// Whether neither of the range's finite ends is over `limit`.
+pub spec fn Range.ends_by(self, limit: Int) -> Bool { (@high else @low) <= limit }

@@ -73,10 +73,15 @@ spec fn Sum.is_of(self, parts: [Size], ranges: [Range]) -> Bool {
 }
 
 fn sum_of(parts: [Size], ranges: [Range]) -> Sum {
+  proved require sum_fits(parts, ranges)
   claim result.is_of(parts, ranges)
 
   var sum = Sum {}
-  for part in parts {
+  for done, part in parts {
+    invariant sum.is_of(parts[..done], ranges)
+
+    prove lows(parts[..done + 1], ranges) <= lows(parts, ranges)
+    prove highs(parts[..done + 1], ranges) <= highs(parts, ranges)
     sum.low += ranges[part].low
     if ranges[part].high is some(high) { sum.finite_high += high } else { sum.unbounded += 1 }
   }
@@ -85,6 +90,8 @@ fn sum_of(parts: [Size], ranges: [Range]) -> Sum {
 }
 
 fn Sum.without(self, part: Range) -> Sum {
+  proved require @low >= 0, @finite_high >= 0, part.high is not none or @unbounded > 0
+
   Sum {
     low: @low - part.low,
     finite_high: @finite_high - (part.high else 0),
@@ -93,6 +100,8 @@ fn Sum.without(self, part: Range) -> Sum {
 }
 
 fn Sum.range(self) -> Range {
+  proved require @low >= 0, @unbounded > 0 or @low <= @finite_high
+
   Range { low: @low, high: if @unbounded == 0 { @finite_high } else { none } }
 }
 
@@ -106,6 +115,8 @@ fn pass_up(tree: Tree) -> List<Range> fails Contradiction {
 
     if node.children.is_empty() { continue }
     spec before = below
+    proof children_fit(tree, below, at)
+    proof sum_is_a_range(node.children, below)
     parts = sum_of(node.children, below).range()
     below[at] = node.stated.intersection(parts) else fail contradiction_at(tree, below, at)
     prove every later in at..tree.nodes.size {
@@ -119,24 +130,34 @@ fn pass_up(tree: Tree) -> List<Range> fails Contradiction {
 }
 
 fn sibling_sums(tree: Tree, below: [Range]) -> List<Range> {
-  proved require below.size == tree.nodes.size
+  proved require is_passed_up_from(tree.nodes, below, 0)
   claim are_sibling_sums(tree.nodes, below, result)
+
+  prove every at, node in tree.nodes { sum_fits(node.children, below) } by {
+    children_fit(tree, below, at)
+  }
 
   sums = tree.nodes.map(node => sum_of(node.children, below))
   List.filled_by(tree.nodes.size, at => {
     parent = tree.nodes[at].parent else return Range { low: 0, high: 0 }
     proof split_ranges(tree.nodes[parent].children, at, below)
+    proof sum_is_a_range(all_but(tree.nodes[parent].children, at), below)
     sums[parent].without(below[at]).range()
   })
 }
 
 fn pass_down(tree: Tree, below: [Range], siblings: [Range]) -> List<Range> {
-  proved require below.size == tree.nodes.size, siblings.size == tree.nodes.size
+  proved require is_passed_up_from(tree.nodes, below, 0)
+  proved require are_sibling_sums(tree.nodes, below, siblings)
   claim is_passed_down_to(tree.nodes, below, siblings, result, tree.nodes.size)
 
   var ranges = copy below
   for at, node in tree.nodes {
+    invariant is_passed_down_to(tree.nodes, below, siblings, ranges, at)
+    invariant every other in 0..ranges.size { is_within(ranges[other], below[other]) }
+
     parent = node.parent else continue
+    proof split_ranges(tree.nodes[parent].children, at, below)
     left = ranges[parent].minus(siblings[at]) else panic("a parent has room for its children")
     ranges[at] = below[at].intersection(left) else panic("a parent's range fits its children's")
   }

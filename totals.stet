@@ -3,12 +3,13 @@
 pub module
 
 must terminate
+must not panic
 
-import ./entry
+import ./entry { entry_limit }
 import ./range
 
 part solve, fill, explain, contradiction
-part proofs/sums, proofs/branches, proofs/passes, proofs/plans, proofs/bounds
+part proofs/sums, proofs/branches, proofs/passes, proofs/limits, proofs/plans, proofs/bounds
 
 pub type Entry = entry.Entry
 pub type InvalidEntry = entry.InvalidEntry
@@ -20,15 +21,19 @@ pub type Side = range.Side
 // Id to one tree, so use it only with the tree that it came from, or a copy of that.
 pub type Id = index of Tree.nodes
 
+// The most nodes that a tree can have, since an Id is 32 bits.
+pub const max_size = 1 << 32
+
 // `stated` is what the node's own entry allows.
 type Node { name: Text, entry: Entry, stated: Range, parent: Size?, children: List<Size> = [] }
   claim every value: i128 { @stated.has(value) == @entry.allows(value) }
+  claim @stated.ends_by(entry_limit)
 
 // A hierarchy of quantities. A node that has children is exactly their sum.
 //
 // Every node is stored after its parent, so a plain loop can go up or down a tree of any depth.
 pub type Tree { nodes: List<Node> }
-  claim is_linked(@nodes)
+  claim is_linked(@nodes) and @nodes.size <= max_size
 
 // Starts a tree with its grand total.
 pub fn Tree.new(name: Str, entry: Entry) -> Tree fails InvalidEntry {
@@ -45,7 +50,7 @@ pub fn Tree.new(name: Str, entry: Entry) -> Tree fails InvalidEntry {
 
 // Adds one of the parts that make up `parent`. A name is only a label, and needn't be unique.
 pub fn Tree.add(edit self, parent: Id, name: Str, entry: Entry) -> Id fails InvalidEntry {
-  require Int(parent) < @size()
+  require Int(parent) < @size(), @size() < max_size
   claim succeeds == entry.is_valid()
   claim if fails InvalidEntry(reason) { entry.has_fault(reason) and identical(self, old self) }
   claim if succeeds {
@@ -96,14 +101,27 @@ pub fn Tree.ids(self) -> List<Id> {
   List.filled_by(@nodes.size, at => Id(at))
 }
 
-pub fn Tree.name(self, id: Id) -> Str { @nodes[id].name }
+pub fn Tree.name(self, id: Id) -> Str {
+  require Int(id) < @size()
 
-pub fn Tree.entry(self, id: Id) -> Entry { @nodes[id].entry }
+  @nodes[id].name
+}
 
-pub fn Tree.parent(self, id: Id) -> Id? { Id(try @nodes[id].parent) }
+pub fn Tree.entry(self, id: Id) -> Entry {
+  require Int(id) < @size()
+
+  @nodes[id].entry
+}
+
+pub fn Tree.parent(self, id: Id) -> Id? {
+  require Int(id) < @size()
+
+  Id(try @nodes[id].parent)
+}
 
 // Returns the parts that were added to a node, in the order that they were added.
 pub fn Tree.children(self, id: Id) -> List<Id> {
+  require Int(id) < @size()
   claim every other: Id {
     result.has(other) == (Int(other) < @size() and @parent(other) == id)
   }

@@ -66,3 +66,8 @@ proof fn total_is_in_sum(parts: [Size], ranges: [Range], figures: [i128]) {
   require every part in parts { part < ranges.size and ranges[part].has(figures[part]) }
   claim can_add_up_to(parts, ranges, total_of(parts, figures))
 }
+
+proof fn sum_is_a_range(parts: [Size], ranges: [Range]) {
+  claim lows(parts, ranges) >= 0 and highs(parts, ranges) >= 0 and unbounded(parts, ranges) >= 0
+  claim if unbounded(parts, ranges) == 0 { lows(parts, ranges) <= highs(parts, ranges) }
+}

@@ -33,6 +33,15 @@ test "when the parts are too small, every one is blamed, even a zero" {
   expect "{tree.solve().range(north)}" == "95 to 104"
 }
 
+test "a message can add up parts that come to more than an Int" {
+  top = Int.max_value()
+  var tree = Tree.new("All", :rounded(top, top, :down))
+  for name in ["A", "B", "C"] { _ = tree.add(tree.root(), name, :exact(top)) }
+  expect message(tree)
+    == "All is at most 18446744073709551613, but its parts come to at least 18446744073709551614, "
+      + "because A is at least {top} and B is at least {top}"
+}
+
 test "a contradiction in one branch doesn't blame anything outside it" {
   var tree = Tree.new("All", :exact(100))
   north = tree.add(tree.root(), "North", :exact(10))
