@@ -18,14 +18,19 @@ Contradiction is Shown {
 }
 
 // Returns the nodes whose entries conflict, with the total first.
-pub fn Contradiction.nodes(self) -> List<Id> { [@total.node] + @parts.map(part => part.node) }
+pub fn Contradiction.nodes(self) -> List<Id> {
+  claim result.size == @cited().size and every at, bound in @cited() { result[at] == bound.node }
+
+  [@total.node] + @parts.map(part => part.node)
+}
 
 // Explains why a node's entry has no value in common with the sum of its children's ranges.
 // allow(slow-guard): the parts have just been sorted, so one more pass over them costs little.
 fn contradiction_at(tree: Tree, below: [Range], at: Size) -> Contradiction {
   proved require at < tree.nodes.size, not tree.nodes[at].children.is_empty()
   proved require is_passed_up_from(tree.nodes, below, at + 1), conflicts(tree.nodes[at], below)
-  claim result.is_real(tree)
+  claim result.is_real(tree) and tree.needs_each(result.cited())
+  claim is_in_node_order(result.parts)
 
   node = tree.nodes[at]
   proof children_fit(tree, below, at)
@@ -33,6 +38,7 @@ fn contradiction_at(tree: Tree, below: [Range], at: Size) -> Contradiction {
     total = Bound { node: Id(at), name: node.name, side: :high, value: high }
     parts = fewest_exceeding(bounds_behind(tree, below, node.children, :low), high)
     proof cannot_all_hold(tree, total, parts)
+    proof each_is_needed(tree, total, parts)
     return Contradiction { total, parts }
   }
 
@@ -40,6 +46,7 @@ fn contradiction_at(tree: Tree, below: [Range], at: Size) -> Contradiction {
   total = Bound { node: Id(at), name: node.name, side: :low, value: node.stated.low }
   parts = bounds_behind(tree, below, node.children, :high)
   proof cannot_all_hold(tree, total, parts)  // It's the same argument, with the sides swapped.
+  proof each_is_needed(tree, total, parts)
   Contradiction { total, parts }
 }
 
@@ -48,6 +55,8 @@ fn fewest_exceeding(take bounds: List<Bound>, limit: i128) -> List<Bound> {
   proved require 0 <= limit <= entry_limit, limit < value_of(bounds)
   proved require every bound in bounds { 0 <= bound.value <= entry_limit }
   claim value_of(result) > limit and every bound in result { (old bounds).has(bound) }
+  claim every bound in result { value_of(result) - bound.value <= limit }
+  claim is_in_node_order(result)
   claim every figures: List<i128> {
     if figures.all(figure => figure >= 0) {
       cited_total(result, figures) <= cited_total(old bounds, figures)
@@ -58,6 +67,7 @@ fn fewest_exceeding(take bounds: List<Bound>, limit: i128) -> List<Bound> {
   var total: i128 = 0, needed: Size = 0
   while total <= limit {
     invariant needed <= bounds.size and total == value_of(bounds[..needed])
+    invariant every at in 0..needed { total - bounds[at].value <= limit }
 
     total += bounds[needed].value
     needed += 1
@@ -78,4 +88,16 @@ pub spec fn Contradiction.is_real(self, tree: Tree) -> Bool {
         and tree.allows_at([@total], figures)
         and tree.allows_at(@parts, figures))
     }
+}
+
+pub spec fn Contradiction.cited(self) -> [Bound] { [@total] + @parts }
+
+// Whether some figures add up, and agree with the whole of each entry that the bounds cite.
+pub spec fn Tree.can_all_hold(self, bounds: [Bound]) -> Bool {
+  any figures: List<i128> { @adds_up(figures) and @allows_at(bounds, figures) }
+}
+
+// Whether the rest of the entries could hold if any one were withdrawn.
+pub spec fn Tree.needs_each(self, bounds: [Bound]) -> Bool {
+  every at in 0..bounds.size { @can_all_hold(bounds.without(at)) }
 }

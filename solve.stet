@@ -24,7 +24,9 @@ pub type Solution {
 // agrees with every entry.
 pub fn Tree.solve(self) -> Solution fails Contradiction {
   claim if succeeds { identical(result.tree, self) }
-  claim if fails Contradiction(found) { found.is_real(self) }
+  claim if fails Contradiction(found) {
+    found.is_real(self) and @needs_each(found.cited()) and is_in_node_order(found.parts)
+  }
 
   // A tree that can be filled in is never refused.
   claim if fails {
@@ -107,7 +109,9 @@ fn Sum.range(self) -> Range {
 
 fn pass_up(tree: Tree) -> List<Range> fails Contradiction {
   claim if succeeds { is_passed_up_from(tree.nodes, result, 0) }
-  claim if fails Contradiction(found) { found.is_real(tree) }
+  claim if fails Contradiction(found) {
+    found.is_real(tree) and tree.needs_each(found.cited()) and is_in_node_order(found.parts)
+  }
 
   var below = tree.nodes.map(node => node.stated)
   for at, node in reverse tree.nodes {

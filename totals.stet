@@ -10,6 +10,7 @@ import ./range
 
 part solve, fill, explain, contradiction
 part proofs/sums, proofs/branches, proofs/passes, proofs/limits, proofs/plans, proofs/bounds
+part proofs/witnesses, proofs/needed
 
 pub type Entry = entry.Entry
 pub type InvalidEntry = entry.InvalidEntry
