@@ -12,9 +12,9 @@
    if the node can be as large as you like.
 3. A value is called known only when its range holds one number.
 4. A filling adds up, and agrees with every entry.
-5. The entries in a contradiction really can't all hold, and a tree that can be filled in is never
-   refused.
-6. The entries that explain a bound are enough to force it, without the others.
+5. The entries in a contradiction really can't all hold, though the rest could without any one. A
+   tree that can be filled in is never refused.
+6. The entries that explain a bound are enough to force it, and each is needed.
 7. No call panics, if its ids are in the tree and there's room for what it adds.
 
 ## Other rules

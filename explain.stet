@@ -50,6 +50,8 @@ pub fn Solution.explain(self, id: Id, side: Side) -> Explanation? {
     }
   }
 
+  claim if result is some(why) { @tree.needs_each_for(why.bound, why.added + why.subtracted) }
+
   // A lower bound of 0 cites nothing. Any other that the node's own entry gives cites that alone.
   claim if result is some(why) {
     if side == :low and why.bound.value == 0 {
@@ -75,6 +77,16 @@ pub fn Solution.explain(self, id: Id, side: Side) -> Explanation? {
     invariant source < @tree.nodes.size and all_have_end(others, @below, side.opposite())
     invariant if @ranges[Int(id)].end(side) == @below[Int(id)].end(side) {
       source == Int(id) and others.is_empty()
+    }
+
+    invariant if source == Int(id) {
+      others.is_empty()
+    } else {
+      source < Int(id)
+        and (side == :high or value > 0)
+        and if @ranges[source].end(side) == @below[source].end(side) {
+          @tree.nodes[source].stated.end(side) == @below[source].end(side)
+        }
     }
 
     invariant @ranges[source].end(side) is some(end)
@@ -117,7 +129,21 @@ pub fn Solution.explain(self, id: Id, side: Side) -> Explanation? {
     cited_total_is_limited(@tree, subtracted, side.opposite(), figures)
   }
 
-  Explanation { bound: Bound { node: id, name: @tree.name(id), side, value }, added, subtracted }
+  bound = Bound { node: id, name: @tree.name(id), side, value }
+  prove @tree.needs_each_for(bound, added + subtracted) by {
+    if source == Int(id) {
+      prove added + subtracted == added
+      sum_needs_each(@tree, bound, added)
+    } else {
+      prove is_one_own_bound(@tree, @below, [source], side)
+      prove ends(others, @below, side.opposite()) >= 0
+      prove added.size == 1 and Int(added[0].node) == source
+      prove added == [added[0]]
+      remainder_needs_each(@tree, bound, added[0], subtracted)
+    }
+  }
+
+  Explanation { bound, added, subtracted }
 }
 
 // Returns the stated bounds that add up to one end of the parts' ranges in `below`, in the order
@@ -130,7 +156,7 @@ fn bounds_behind(tree: Tree, below: [Range], parts: [Size], side: Side) -> List<
 
   proved require all_have_end(parts, below, side)
   claim tree.states_all(result, side) and value_of(result) == ends(parts, below, side)
-  claim is_in_node_order(result) and every bound in result { side == :high or bound.value > 0 }
+  claim is_in_node_order(result) and all_restrict(result)
   claim if parts.is_empty() { result.is_empty() }
   claim if is_one_own_bound(tree, below, parts, side) {
     result.size == (if side == :low and below[parts[0]].low == 0 { 0 } else { 1 })
@@ -151,8 +177,7 @@ fn bounds_behind(tree: Tree, below: [Range], parts: [Size], side: Side) -> List<
     }
 
     invariant all_have_end(pending, below, side)
-    invariant tree.states_all(bounds, side)
-    invariant every bound in bounds { side == :high or bound.value > 0 }
+    invariant tree.states_all(bounds, side) and all_restrict(bounds)
     invariant if parts.is_empty() or is_one_own_bound(tree, below, parts, side) {
       pending.size + bounds.size <= parts.size
         and (every part in pending { part == parts[0] })
@@ -221,4 +246,18 @@ spec fn value_of(bounds: [Bound]) -> Int { bounds.sum(bound => bound.value) }
 
 pub spec fn is_in_node_order(bounds: [Bound]) -> Bool {
   every at in 1..bounds.size { bounds[at - 1].node <= bounds[at].node }
+}
+
+// Whether some figures add up and agree with the entries cited, and yet are past the bound.
+pub spec fn Tree.can_break(self, bound: Bound, cited: [Bound]) -> Bool {
+  any figures: List<i128> {
+    @adds_up(figures)
+      and @allows_at(cited, figures)
+      and not bound.side.admits(bound.value, figure_at(figures, Int(bound.node)))
+  }
+}
+
+// Whether the bound wouldn't be forced if any one of the entries cited were withdrawn.
+pub spec fn Tree.needs_each_for(self, bound: Bound, cited: [Bound]) -> Bool {
+  every at in 0..cited.size { @can_break(bound, cited.without(at)) }
 }

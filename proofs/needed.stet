@@ -85,3 +85,106 @@ proof fn each_is_needed(tree: Tree, total: Bound, parts: [Bound]) {
     ([total] + parts).without(at) == [total] + parts.without(at - 1)
   }
 }
+
+proof fn can_be_broken(tree: Tree, bound: Bound, cited: [Bound], figures: [i128]) {
+  require tree.adds_up(figures), tree.allows_at(cited, figures)
+  require not bound.side.admits(bound.value, figure_at(figures, Int(bound.node)))
+  claim tree.can_break(bound, cited)
+}
+
+// The nearest value that a bound rules out.
+spec fn just_past(bound: Bound) -> i128 {
+  require 0 <= bound.value <= entry_limit
+
+  bound.value + if bound.side == :low { -1 } else { 1 }
+}
+
+// Whether each bound rules something out, which a lower bound of 0 doesn't.
+spec fn all_restrict(bounds: [Bound]) -> Bool {
+  every bound in bounds { bound.side == :high or bound.value > 0 }
+}
+
+// A bound that's the sum of some parts is broken by moving any one of them just past its own.
+proof fn sum_needs_each(tree: Tree, bound: Bound, parts: [Bound]) {
+  require are_parts_of(tree, parts, bound.side, Int(bound.node)), all_restrict(parts)
+  require bound.value == value_of(parts)
+  claim tree.needs_each_for(bound, parts)
+
+  stated_values_fit(tree, parts, bound.side)
+  prove every one in 0..parts.size { tree.can_break(bound, parts.without(one)) } by {
+    value = just_past(parts[one])
+    one_can_move(tree, parts, bound.side, Int(bound.node), one, value)
+    can_be_broken(tree, bound, parts.without(one), witness(tree, moved(parts, one, value)))
+  }
+}
+
+// Puts a bound's node just past it, and gives the other parts their values.
+spec fn shares_past(bound: Bound, others: [Bound]) -> [Bound] {
+  require 0 <= bound.value <= entry_limit
+
+  others + [Bound { ..bound, value: just_past(bound) }]
+}
+
+proof fn node_can_pass(tree: Tree, bound: Bound, others: [Bound], top: Size) {
+  require top < tree.nodes.size, are_apart_under(tree, others + [bound], top)
+  require Int(bound.node) < tree.nodes.size, 0 <= bound.value <= entry_limit, all_restrict([bound])
+  require can_be_poured(tree, others), value_of(others) <= 1 << 120
+  claim can_be_poured(tree, shares_past(bound, others))
+
+  spec figures = witness(tree, shares_past(bound, others))
+
+  claim tree.adds_up(figures) and figures[top] == value_of(others) + just_past(bound)
+  claim figures[Int(bound.node)] == just_past(bound)
+  claim every at in 0..others.size { figures[Int(others[at].node)] == others[at].value }
+
+  shares = shares_past(bound, others)
+  prove every other: List<i128> {
+    cited_total(shares, other) == cited_total(others + [bound], other)
+  }
+
+  prove shares[others.size].node == bound.node
+  prove every at in 0..others.size { shares[at] == others[at] }
+  prove can_be_poured(tree, shares)
+  witness_fits(tree, shares, top)
+}
+
+// A bound that's what a total leaves, once its other parts are subtracted.
+proof fn remainder_needs_each(tree: Tree, bound: Bound, total: Bound, others: [Bound]) {
+  require tree.states_all([total], bound.side), tree.states_all(others, bound.side.opposite())
+  require Int(bound.node) < tree.nodes.size,
+    are_apart_under(tree, others + [bound], Int(total.node))
+  require 0 <= bound.value == total.value - value_of(others)
+  require all_restrict([bound]), all_restrict(others), others.size <= 1 << 48
+  claim tree.needs_each_for(bound, [total] + others)
+
+  top = Int(total.node)
+  stated_values_fit(tree, [total], bound.side)
+  stated_values_fit(tree, others, bound.side.opposite())
+
+  // Without the total, the node can pass its bound while the other parts are at theirs.
+  prove tree.can_break(bound, others) by {
+    node_can_pass(tree, bound, others, top)
+    can_be_broken(tree, bound, others, witness(tree, shares_past(bound, others)))
+  }
+
+  // Without another part, the two can pass their bounds in opposite ways, and keep the total.
+  prove every one in 0..others.size { tree.can_break(bound, [total] + others.without(one)) } by {
+    changed = moved(others, one, just_past(others[one]))
+    prove every figures: List<i128> {
+      cited_total(changed + [bound], figures) == cited_total(others + [bound], figures)
+    }
+
+    node_can_pass(tree, bound, changed, top)
+    figures = witness(tree, shares_past(bound, changed))
+    prove every at in 0..others.size {
+      at == one or figures[Int(others[at].node)] == changed[at].value
+    }
+
+    can_be_broken(tree, bound, [total] + others.without(one), figures)
+  }
+
+  prove ([total] + others).without(0) == others
+  prove every at in 1..others.size + 1 {
+    ([total] + others).without(at) == [total] + others.without(at - 1)
+  }
+}

@@ -111,9 +111,9 @@ spec fn are_apart_under(tree: Tree, shares: [Bound], top: Int) -> Bool {
 }
 
 // Give 1 to a single node. As `top` then has at most 1, it has just that, and the others have none.
-proof fn reaches_no_other(tree: Tree, shares: [Bound], top: Size, one: Size) {
+proof fn reaches_no_other(tree: Tree, shares: [Bound], top: Size, one: Int) {
   require can_be_poured(tree, shares), are_apart_under(tree, shares, top)
-  require top < tree.nodes.size, one < shares.size
+  require top < tree.nodes.size, 0 <= one < shares.size
   claim reaches(tree, Int(shares[one].node), top) == 1
   claim every other in 0..shares.size {
     reaches(tree, Int(shares[one].node), Int(shares[other].node))
