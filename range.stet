@@ -4,6 +4,8 @@
 pub type Side = low | high
 
 pub fn Side.opposite(self) -> Side {
+  claim result != self
+
   if self == :low { :high } else { :low }
 }
 
@@ -23,6 +25,13 @@ pub fn Range.has(self, value: i128) -> Bool { @low <= value <= (@high else value
 
 // Returns none for the high end of a range that has no upper limit.
 pub fn Range.end(self, side: Side) -> i128? {
+  claim (result is none) == (side == :high and @high is none)
+  claim if result is some(end) {
+    @has(end) and every value: i128 {
+      if @has(value) { side.admits(end, value) }
+    }
+  }
+
   match side {
     :low => @low
     :high => @high
