@@ -61,7 +61,6 @@ fn Solution.pinned(self, node: Size, value: i128) -> List<Range> {
     proof {
       children = @tree.nodes[parent].children
       split_ranges(children, at, plan)
-      split_ranges(children, at, @below)
       range_fits(self, parent)
       same_ranges(all_but(children, at), plan, @below)
     }

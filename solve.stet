@@ -79,11 +79,7 @@ fn sum_of(parts: [Size], ranges: [Range]) -> Sum {
   claim result.is_of(parts, ranges)
 
   var sum = Sum {}
-  for done, part in parts {
-    invariant sum.is_of(parts[..done], ranges)
-
-    prove lows(parts[..done + 1], ranges) <= lows(parts, ranges)
-    prove highs(parts[..done + 1], ranges) <= highs(parts, ranges)
+  for part in parts {
     sum.low += ranges[part].low
     if ranges[part].high is some(high) { sum.finite_high += high } else { sum.unbounded += 1 }
   }

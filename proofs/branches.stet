@@ -24,22 +24,7 @@ proof fn branch_splits(tree: Tree, node: Size, top: Size) {
   claim in_branches(tree, node, tree.nodes[top].children)
     == if node == top { 0 } else { in_branch(tree, node, top) }
 
-  children = tree.nodes[top].children
-  if node > top and tree.nodes[node].parent is some(parent) {
-    branch_splits(tree, parent, top)
-    if children.find(node) is some(position) {
-      sum_differs_at(
-        children,
-        position,
-        part => in_branch(tree, node, part),
-        part => in_branch(tree, parent, part),
-      )
-    } else {
-      sum_same(children, part => in_branch(tree, node, part), part => in_branch(tree, parent, part))
-    }
-  } else {
-    sum_bounds(children, part => in_branch(tree, node, part), 0, 0)
-  }
+  if node > top and tree.nodes[node].parent is some(parent) { branch_splits(tree, parent, top) }
 }
 
 // Counts the nodes before `end` that are in the branch of `top`.
@@ -59,11 +44,6 @@ spec fn branch_sizes(tree: Tree, parts: [Size]) -> Int {
   parts.sum(part => branch_size(tree, part))
 }
 
-proof fn sizes_grow(tree: Tree, parts: [Size], end: Size) {
-  claim parts.sum(part => branch_size_to(tree, part, end + 1))
-    == parts.sum(part => branch_size_to(tree, part, end)) + in_branches(tree, end, parts)
-}
-
 proof fn children_are_smaller_to(tree: Tree, top: Size, end: Size) {
   require top < tree.nodes.size, end <= tree.nodes.size
   decreases end
@@ -72,7 +52,6 @@ proof fn children_are_smaller_to(tree: Tree, top: Size, end: Size) {
 
   if end > 0 {
     children_are_smaller_to(tree, top, end - 1)
-    sizes_grow(tree, tree.nodes[top].children, end - 1)
     branch_splits(tree, end - 1, top)
   }
 }

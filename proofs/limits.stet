@@ -37,7 +37,6 @@ proof fn below_fits(tree: Tree, below: [Range], at: Size) {
   claim below[at].ends_by(entry_limit * branch_size(tree, at)) and below[at].ends_by(total_limit)
 
   children_fit(tree, below, at)
-  children_are_smaller(tree, at)
 }
 
 proof fn parts_fit(tree: Tree, below: [Range], parts: [Size]) {

@@ -37,14 +37,7 @@ proof fn one_can_move(tree: Tree, parts: [Bound], side: Side, top: Size, one: Si
   claim figures[top] == value_of(parts) - parts[one].value + value
 
   stated_values_fit(tree, parts, side)
-  prove every other: List<i128> {
-    cited_total(moved(parts, one, value), other) == cited_total(parts, other)
-  }
-
   witness_fits(tree, moved(parts, one, value), top)
-  prove every at in 0..parts.size {
-    at == one or figures[Int(parts[at].node)] == moved(parts, one, value)[at].value
-  }
 }
 
 proof fn all_can_hold(tree: Tree, bounds: [Bound], figures: [i128]) {
@@ -68,10 +61,7 @@ proof fn each_is_needed(tree: Tree, total: Bound, parts: [Bound]) {
   stated_values_fit(tree, parts, total.side.opposite())
 
   // Without the total, every part can be at its bound.
-  prove tree.can_all_hold(parts) by {
-    witness_fits(tree, parts, top)
-    all_can_hold(tree, parts, witness(tree, parts))
-  }
+  prove tree.can_all_hold(parts) by { witness_fits(tree, parts, top) }
 
   // Without a part, that part can be whatever brings the total to its bound.
   prove every one in 0..parts.size { tree.can_all_hold([total] + parts.without(one)) } by {
@@ -80,7 +70,6 @@ proof fn each_is_needed(tree: Tree, total: Bound, parts: [Bound]) {
     all_can_hold(tree, [total] + parts.without(one), witness(tree, moved(parts, one, value)))
   }
 
-  prove ([total] + parts).without(0) == parts
   prove every at in 1..parts.size + 1 {
     ([total] + parts).without(at) == [total] + parts.without(at - 1)
   }
@@ -110,11 +99,9 @@ proof fn sum_needs_each(tree: Tree, bound: Bound, parts: [Bound]) {
   require bound.value == value_of(parts)
   claim tree.needs_each_for(bound, parts)
 
-  stated_values_fit(tree, parts, bound.side)
   prove every one in 0..parts.size { tree.can_break(bound, parts.without(one)) } by {
     value = just_past(parts[one])
     one_can_move(tree, parts, bound.side, Int(bound.node), one, value)
-    can_be_broken(tree, bound, parts.without(one), witness(tree, moved(parts, one, value)))
   }
 }
 
@@ -137,15 +124,7 @@ proof fn node_can_pass(tree: Tree, bound: Bound, others: [Bound], top: Size) {
   claim figures[Int(bound.node)] == just_past(bound)
   claim every at in 0..others.size { figures[Int(others[at].node)] == others[at].value }
 
-  shares = shares_past(bound, others)
-  prove every other: List<i128> {
-    cited_total(shares, other) == cited_total(others + [bound], other)
-  }
-
-  prove shares[others.size].node == bound.node
-  prove every at in 0..others.size { shares[at] == others[at] }
-  prove can_be_poured(tree, shares)
-  witness_fits(tree, shares, top)
+  witness_fits(tree, shares_past(bound, others), top)
 }
 
 // A bound that's what a total leaves, once its other parts are subtracted.
@@ -159,7 +138,6 @@ proof fn remainder_needs_each(tree: Tree, bound: Bound, total: Bound, others: [B
 
   top = Int(total.node)
   stated_values_fit(tree, [total], bound.side)
-  stated_values_fit(tree, others, bound.side.opposite())
 
   // Without the total, the node can pass its bound while the other parts are at theirs.
   prove tree.can_break(bound, others) by {
@@ -170,20 +148,11 @@ proof fn remainder_needs_each(tree: Tree, bound: Bound, total: Bound, others: [B
   // Without another part, the two can pass their bounds in opposite ways, and keep the total.
   prove every one in 0..others.size { tree.can_break(bound, [total] + others.without(one)) } by {
     changed = moved(others, one, just_past(others[one]))
-    prove every figures: List<i128> {
-      cited_total(changed + [bound], figures) == cited_total(others + [bound], figures)
-    }
-
     node_can_pass(tree, bound, changed, top)
     figures = witness(tree, shares_past(bound, changed))
-    prove every at in 0..others.size {
-      at == one or figures[Int(others[at].node)] == changed[at].value
-    }
-
     can_be_broken(tree, bound, [total] + others.without(one), figures)
   }
 
-  prove ([total] + others).without(0) == others
   prove every at in 1..others.size + 1 {
     ([total] + others).without(at) == [total] + others.without(at - 1)
   }

@@ -83,9 +83,7 @@ proof fn range_holds_figure(solution: Solution, figures: [i128], at: Size) {
     range_holds_figure(solution, figures, parent)
 
     // The figure is the parent's less the siblings', and each of those is in its own range.
-    prove every child in children { below[child].has(figures[child]) } by {
-      below_holds_figure(solution.tree, below, figures, child)
-    }
+    prove every child in children { below[child].has(figures[child]) }
 
     total_is_in_sum(all_but(children, at), below, figures)
     split_figures(children, at, figures)

@@ -73,10 +73,6 @@ proof fn total_is_larger(parts: [Size], a: [i128], b: [i128], position: Size) {
   require every i in 0..parts.size { figure_at(a, parts[i]) <= figure_at(b, parts[i]) }
   require position < parts.size, figure_at(a, parts[position]) < figure_at(b, parts[position])
   claim total_of(parts, a) < total_of(parts, b)
-
-  sum_without(parts, position, part => figure_at(a, part))
-  sum_without(parts, position, part => figure_at(b, part))
-  sum_le(parts.without(position), part => figure_at(a, part), part => figure_at(b, part))
 }
 
 // If a child has room for more, the later ones are at their least, and have nothing to give it.

@@ -28,8 +28,6 @@ proof fn reaches_itself(tree: Tree, node: Size) {
     leaf = first_leaf(tree, node)
     reaches_itself(tree, children[0])
     branch_splits(tree, leaf, node)
-    sum_without(children, 0, part => in_branch(tree, leaf, part))
-    sum_bounds(children.without(0), part => in_branch(tree, leaf, part), 0, 1)
   }
 }
 
@@ -95,11 +93,6 @@ proof fn witness_adds_up(tree: Tree, shares: [Bound]) {
     }
   } by {
     poured_adds_up(tree, shares, at)
-    sum_same(
-      tree.nodes[at].children,
-      part => poured(tree, shares, part),
-      part => figure_at(figures, part),
-    )
   }
 }
 
@@ -127,14 +120,6 @@ proof fn reaches_no_other(tree: Tree, shares: [Bound], top: Size, one: Int) {
   reaches_itself(tree, node)
   prove every at in 0..tree.nodes.size { figures[at] == reaches(tree, node, at) }
   prove cited_total(shares, figures) <= figures[top]
-
-  rest = shares.without(one)
-  sum_without(shares, one, share => figure_at(figures, Int(share.node)))
-  prove every at in 0..rest.size {
-    figure_at(figures, Int(rest[at].node)) <= cited_total(rest, figures)
-  }
-
-  prove cited_total(rest, figures) == 0
 }
 
 proof fn witness_fits(tree: Tree, shares: [Bound], top: Size) {
@@ -143,13 +128,15 @@ proof fn witness_fits(tree: Tree, shares: [Bound], top: Size) {
   claim every share in shares { witness(tree, shares)[Int(share.node)] == share.value }
 
   witness_adds_up(tree, shares)
+
+  // Every share reaches the top.
   prove every one in 0..shares.size {
     poured_from(tree, shares[one], top) == shares[one].value
   } by {
     reaches_no_other(tree, shares, top, one)
   }
 
-  sum_same(shares, share => poured_from(tree, share, top), share => share.value)
+  // Each node gets its own share, and no other.
   prove every at in 0..shares.size {
     poured(tree, shares, Int(shares[at].node)) == shares[at].value
   } by {
@@ -159,7 +146,5 @@ proof fn witness_fits(tree: Tree, shares: [Bound], top: Size) {
     } by {
       reaches_no_other(tree, shares, top, one)
     }
-
-    sum_differs_at(shares, at, share => poured_from(tree, share, Int(shares[at].node)), _ => 0)
   }
 }
