@@ -16,18 +16,19 @@
    tree that can be filled in is never refused.
 6. The entries that explain a bound are enough to force it, and each is needed.
 7. No call panics, if its ids are in the tree and there's room for what it adds.
+8. `filling` makes the grand total as small as it can be, and gives earlier children as much as they
+   can take.
+9. A bound that a node's own entry gives is explained by that entry alone. A lower bound of 0 cites
+   nothing.
+10. An edit changes only what it's asked to, and one that's refused changes nothing.
 
 ## Other rules
 - A node has one entry. Where two reports give the same quantity, put the second on an only child.
 - A name is only a label, so two nodes may share one.
-- `filling` makes the grand total as small as it can be, and gives earlier children as much as they
-  can take.
-- A bound that a node's own entry gives is explained by that entry alone. A lower bound of 0 cites
-  nothing.
 - Of several contradictions, the one reported is at the latest node added whose entry doesn't fit
-  those under it. If the parts are too large, it blames the largest first, until they're over.
+  those under it. If the parts are too large, it blames the largest first, until they're over. Of
+  equal parts, it takes the earliest.
 - Cited entries are listed in the order that their nodes were added, though an explanation has those
   that it adds before those that it subtracts.
 - A solution keeps its own copy of the tree, so later edits don't change it.
-- Ids are 32 bits, so a tree has at most `max_size` nodes, which is 2^32. `add` requires room.
 - A `Contradiction` that a caller builds or edits can't have a part below 0 or above 2^64.

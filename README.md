@@ -68,33 +68,56 @@ multiple of its unit fails with `InvalidEntry`, and leaves the tree as it was.
 are `Int`s and results are `i128`s, so that totals don't overflow. An `Id` belongs to the tree that
 returned it. In another tree it names some other node, or panics.
 
-A tree can be of any depth. `solve` and the fillings take time in proportion to its size, and
-explanations and contradictions also sort the entries that they cite.
+A tree can be of any depth, with up to `max_size` nodes, which is 2^32. `solve` and the fillings
+take time in proportion to its size, and explanations and contradictions also sort the entries that
+they cite.
 
 ## What's proved
 A *consistent filling* gives every node a figure, so that the figures add up and agree with every
-entry. For every tree:
+entry. These hold for every tree.
+
+**Ranges and fillings**
 - A range holds the node's figure in every consistent filling.
 - Ranges are tight. `filling_at` gives a consistent filling at each finite end, and the values in
-  between occur too.
+  between occur too. For a range with no upper end, that's proved up to 2^127 - 2^96 - 1, past which
+  a total might not fit in an `i128`.
 - A value is known exactly when its range holds one number, and every consistent filling has it.
-- `filling` is consistent.
+- `filling` is consistent, and no consistent filling has a smaller grand total. Nor does any give a
+  child more, except by raising its parent or giving less to an earlier child.
+
+**Contradictions and explanations**
 - No figures that add up agree with all of the entries in a contradiction, so a tree that has a
   consistent filling is never refused.
-- The entries in an explanation force its bound without any others, and add up to it as stated.
-- An entry allows just the values that its definition in entry.stet does, and is refused only if
-  it's invalid.
-- No call loops forever.
+- Each of those entries is needed: without any one, there are figures that add up and agree with the
+  rest of them. It may not be the smallest such set, and the tree may have other contradictions.
+- `contradiction.nodes()` lists just those entries, with the total first.
+- The entries in an explanation force its bound without any others, and add up to it as stated. Each
+  is needed: without any one, the rest no longer force it.
+- A lower bound of 0 cites nothing. Any other bound that a node's own entry gives cites that alone.
+- Each bound that's cited has its node's name, and is what that node's entry says. `parts`, `added`
+  and `subtracted` are each in the order that the nodes were added.
 
-The proofs cover calls that return or fail, and don't rule out a panic. That sums fit in an `i128`,
-and that the package's internal checks never trip, is checked at run time, and tested on trees of a
-million nodes with the largest figures.
+**Entries and edits**
+- An entry allows just the values that its definition in entry.stet does, and is refused only if
+  it's invalid. The reason given is true of it, and no two reasons have the same message.
+- `new` and `add` keep the name and entry that they're given, and `children` lists just the nodes
+  that were added to that one. `add` and `set_entry` change no other name, entry or parent, and a
+  call that fails changes nothing.
+
+**Every call**
+- No call loops forever, overflows or panics, short of running out of memory.
+
+That takes two things of the caller, which are checked at run time and panic if they're false: an
+`Id` has to be in the tree, as it does for `filling[id]`, and `add` needs a tree with fewer than
+`max_size` nodes. A program that says `must not panic` has to prove them.
 
 ## What's only tested
-- Every entry in an explanation or a contradiction is needed: without any one, the bound is weaker
-  or the contradiction is gone. It may not be the smallest such set.
-- The names and wording in messages, the order of the entries cited, and `contradiction.nodes()`.
-- Which of the consistent fillings is chosen.
+- Which contradiction is reported when there are several, and which parts it blames when it has a
+  choice. NOTES.md has those rules.
+- The text of messages, including the names, figures and sum that they print.
+- Which figures `filling_at` gives the other nodes, where there's a choice.
+- That trees of a million nodes, with the largest figures, can be solved and explained. No bound on
+  time or memory is proved.
 
-The tests also compare the ranges and contradictions of small trees with a search of every filling,
-and the rounding rules with those of Stet's standard library.
+The tests also compare the ranges, fillings and contradictions of small trees with a search of every
+filling, and the rounding rules with those of Stet's standard library.
