@@ -90,7 +90,7 @@ entry. These hold for every tree.
   consistent filling is never refused.
 - Each of those entries is needed: without any one, there are figures that add up and agree with the
   rest of them. It may not be the smallest such set, and the tree may have other contradictions.
-- `contradiction.nodes()` lists just those entries, with the total first.
+- `contradiction.nodes()` lists just those entries, with the total first. The rest are all under it.
 - The entries in an explanation force its bound without any others, and add up to it as stated. Each
   is needed: without any one, the rest no longer force it.
 - A lower bound of 0 cites nothing. Any other bound that a node's own entry gives cites that alone.

@@ -30,7 +30,7 @@ fn contradiction_at(tree: Tree, below: [Range], at: Size) -> Contradiction {
   proved require at < tree.nodes.size, not tree.nodes[at].children.is_empty()
   proved require is_passed_up_from(tree.nodes, below, at + 1), conflicts(tree.nodes[at], below)
   claim result.is_real(tree) and tree.needs_each(result.cited())
-  claim is_in_node_order(result.parts)
+  claim is_in_node_order(result.parts) and result.has_parts_under_total(tree)
 
   node = tree.nodes[at]
   proof children_fit(tree, below, at)
@@ -88,6 +88,10 @@ pub spec fn Contradiction.is_real(self, tree: Tree) -> Bool {
         and tree.allows_at([@total], figures)
         and tree.allows_at(@parts, figures))
     }
+}
+
+pub spec fn Contradiction.has_parts_under_total(self, tree: Tree) -> Bool {
+  every part in @parts { tree.is_under(Int(part.node), Int(@total.node)) }
 }
 
 pub spec fn Contradiction.cited(self) -> [Bound] { [@total] + @parts }

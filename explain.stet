@@ -169,6 +169,12 @@ fn bounds_behind(tree: Tree, below: [Range], parts: [Size], side: Side) -> List<
     }
   }
 
+  claim every top: Int {
+    if parts.all(part => tree.is_under(part, top)) {
+      every bound in result { tree.is_under(Int(bound.node), top) }
+    }
+  }
+
   var pending = copy parts, bounds = List<Bound>()
   while pending.pop() is some(at) {
     decreases branch_sizes(tree, pending)
@@ -192,6 +198,13 @@ fn bounds_behind(tree: Tree, below: [Range], parts: [Size], side: Side) -> List<
           total_of(parts, figures),
           side,
         )
+      }
+    }
+
+    invariant every top: Int {
+      if parts.all(part => tree.is_under(part, top)) {
+        (every part in pending { tree.is_under(part, top) })
+          and every bound in bounds { tree.is_under(Int(bound.node), top) }
       }
     }
 

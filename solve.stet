@@ -28,6 +28,8 @@ pub fn Tree.solve(self) -> Solution fails Contradiction {
     found.is_real(self) and @needs_each(found.cited()) and is_in_node_order(found.parts)
   }
 
+  claim if fails Contradiction(found) { found.has_parts_under_total(self) }
+
   // A tree that can be filled in is never refused.
   claim if fails {
     every figures: List<i128> { not @agrees(figures) }
@@ -108,6 +110,8 @@ fn pass_up(tree: Tree) -> List<Range> fails Contradiction {
   claim if fails Contradiction(found) {
     found.is_real(tree) and tree.needs_each(found.cited()) and is_in_node_order(found.parts)
   }
+
+  claim if fails Contradiction(found) { found.has_parts_under_total(tree) }
 
   var below = tree.nodes.map(node => node.stated)
   for at, node in reverse tree.nodes {

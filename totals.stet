@@ -146,6 +146,15 @@ pub spec fn Tree.agrees(self, figures: [i128]) -> Bool {
   @adds_up(figures) and every at, node in @nodes { node.entry.allows(figures[at]) }
 }
 
+// Whether `top` is the node's parent, or its parent's parent, and so on.
+pub spec fn Tree.is_under(self, node: Int, top: Int) -> Bool {
+  decreases node
+
+  if not 0 <= node < @nodes.size { return false }
+  parent = @nodes[node].parent else return false
+  parent == top or @is_under(parent, top)
+}
+
 spec fn figure_at(figures: [i128], at: Int) -> Int { figures.get(at) else 0 }
 
 spec fn total_of(parts: [Size], figures: [i128]) -> Int {
