@@ -62,10 +62,12 @@ pub fn Tree.add(edit self, parent: Id, name: Str, entry: Entry) -> Id fails Inva
       and @parent(result) == parent
   }
 
-  claim every at, node in old @nodes {
-    @nodes[at].name == node.name
-      and @nodes[at].entry == node.entry
-      and @nodes[at].parent == node.parent
+  claim every other: Id {
+    if Int(other) < (old self).size() {
+      @name(other) == (old self).name(other)
+        and @entry(other) == (old self).entry(other)
+        and @parent(other) == (old self).parent(other)
+    }
   }
 
   stated = entry.range()
@@ -81,17 +83,23 @@ pub fn Tree.set_entry(edit self, id: Id, entry: Entry) fails InvalidEntry {
   claim succeeds == entry.is_valid()
   claim if fails InvalidEntry(reason) { entry.has_fault(reason) and identical(self, old self) }
   claim @size() == (old self).size()
-  claim every at, node in old @nodes {
-    @nodes[at].entry == (if succeeds and at == Int(id) { entry } else { node.entry })
-      and @nodes[at].name == node.name
-      and @nodes[at].parent == node.parent
+  claim every other: Id {
+    if Int(other) < @size() {
+      @entry(other) == (if succeeds and other == id { entry } else { (old self).entry(other) })
+        and @name(other) == (old self).name(other)
+        and @parent(other) == (old self).parent(other)
+    }
   }
 
   @nodes[id].stated = entry.range()
   @nodes[id].entry = entry
 }
 
-pub fn Tree.root(self) -> Id { Id(0) }
+pub fn Tree.root(self) -> Id {
+  claim Int(result) < @size() and @parent(result) is none
+
+  Id(0)
+}
 
 pub fn Tree.size(self) -> Size { @nodes.size }
 
