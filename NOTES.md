@@ -23,7 +23,8 @@
 10. An edit changes only what it's asked to, and one that's refused changes nothing.
 
 ## Other rules
-- A node has one entry. Where two reports give the same quantity, put the second on an only child.
+- A node has one entry. Where two reports give the same quantity, put the second on an only child,
+  and add any parts to that child. Beside other children, it would count as one more part.
 - A name is only a label, so two nodes may share one.
 - Of several contradictions, the one reported is at the latest node added whose entry doesn't fit
   those under it. If the parts are too large, it blames the largest first, until they're over. Of

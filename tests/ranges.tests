@@ -36,6 +36,14 @@ test "a part with no upper limit leaves its total without one" {
   expect shown_ranges(tree) == ["at least 10", "at least 6", "0 to 4"]
 }
 
+test "a second report of a total goes on an only child, with the parts under that" {
+  var tree = Tree.new("All", :rounded(700, 100, :half_up))
+  again = tree.add(tree.root(), "All, by another report", :at_least(720))
+  _ = tree.add(again, "North", :exact(450))
+  _ = tree.add(again, "South", :unknown)
+  expect shown_ranges(tree) == ["720 to 749", "720 to 749", "450", "270 to 299"]
+}
+
 test "totals can be larger than an Int" {
   var tree = Tree.new("All", :unknown)
   for _ in 0..3 { _ = tree.add(tree.root(), "Part", :exact(Int.max_value())) }
