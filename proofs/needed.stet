@@ -58,7 +58,6 @@ proof fn each_is_needed(tree: Tree, total: Bound, parts: [Bound]) {
 
   top = Int(total.node)
   stated_values_fit(tree, [total], total.side)
-  stated_values_fit(tree, parts, total.side.opposite())
 
   // Without the total, every part can be at its bound.
   prove tree.can_all_hold(parts) by { witness_fits(tree, parts, top) }
@@ -67,6 +66,8 @@ proof fn each_is_needed(tree: Tree, total: Bound, parts: [Bound]) {
   prove every one in 0..parts.size { tree.can_all_hold([total] + parts.without(one)) } by {
     value = i128(total.value - value_of(parts) + parts[one].value)
     one_can_move(tree, parts, total.side.opposite(), top, one, value)
+
+    // These are the figures that show it.
     all_can_hold(tree, [total] + parts.without(one), witness(tree, moved(parts, one, value)))
   }
 
