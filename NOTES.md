@@ -6,11 +6,12 @@
 - **How far should a contradiction be isolated?** One is reported at a time, cut down until every
   entry in it is needed. A tree that has one gets no ranges, not even for its other branches.
 - **Should a contradiction cite as few entries as it can?** It goes by each part's tightest bound.
-  So if a total of 10 has a part that's at least 11, made of twenty 1s, it cites the total and eleven
-  of the 1s, where the total and the part would do. Finding the fewest would take another search.
-- **Should an `Id` from another tree be refused?** It's only a position, so one from last year's tree
-  silently reads or edits whichever node has that position in this year's. Refusing it would take a
-  tag for each tree, from the caller, and `Id(n)` could no longer name a row.
+  So if a total of 10 has a part that's at least 11, made of twenty 1s, it cites the total and
+  eleven of the 1s, where the total and the part would do. Finding the fewest would take another
+  search.
+- **Should an `Id` from another tree be refused?** It's only a position, so one from last year's
+  tree silently reads or edits whichever node has that position in this year's. Refusing it would
+  take a tag for each tree, from the caller, and `Id(n)` could no longer name a row.
 - **Will anyone explain every node of a very wide or deep tree?** Each explanation walks the node's
   ancestors and their children, even if it cites few of them. For 80,000 nodes, explaining them all
   takes about a minute if they're blanks under one total, or in one chain, and 0.1 s with 60 to a

@@ -69,9 +69,9 @@ are `Int`s and results are `i128`s, so that totals don't overflow. An `Id` belon
 returned it. In another tree it names some other node, or panics.
 
 A tree can be of any depth, with up to `max_size` nodes, which is 2^32. `solve` and the fillings
-take time in proportion to its size. So can each explanation, however little it cites, which makes it
-slow to explain every node of a very wide or deep tree. Explanations and contradictions also sort the
-entries that they cite.
+take time in proportion to its size. So can each explanation, however little it cites, which makes
+it slow to explain every node of a very wide or deep tree. Explanations and contradictions also sort
+the entries that they cite.
 
 ## What's proved
 A *consistent filling* gives every node a figure, so that the figures add up and agree with every
