@@ -1,21 +1,7 @@
 # Notes
 
 ## Open questions about the spec
-- **How was a figure rounded?** The spec doesn't say, and a wrong guess could invent a contradiction
-  or a known value. So each rounded entry names its rule, and `:nearest` lets a tie go either way.
-- **How far should a contradiction be isolated?** One is reported at a time, cut down until every
-  entry in it is needed. A tree that has one gets no ranges, not even for its other branches.
-- **Should a contradiction cite as few entries as it can?** It goes by each part's tightest bound.
-  So if a total of 10 has a part that's at least 11, made of twenty 1s, it cites the total and
-  eleven of the 1s, where the total and the part would do. Finding the fewest would take another
-  search.
-- **Should an `Id` from another tree be refused?** It's only a position, so one from last year's
-  tree silently reads or edits whichever node has that position in this year's. Refusing it would
-  take a tag for each tree, from the caller, and `Id(n)` could no longer name a row.
-- **Will anyone explain every node of a very wide or deep tree?** Each explanation walks the node's
-  ancestors and their children, even if it cites few of them. For 80,000 nodes, explaining them all
-  takes about a minute if they're blanks under one total, or in one chain, and 0.1 s with 60 to a
-  parent. An index in each solution could avoid that, at some cost to every `solve`.
+None.
 
 ## Rules that must always hold
 1. A range never leaves out a value that the node could have.
@@ -32,14 +18,33 @@
 9. A bound that a node's own entry gives is explained by that entry alone. A lower bound of 0 cites
    nothing.
 10. An edit changes only what it's asked to, and one that's refused changes nothing.
+11. An audit never fails and doesn't change the tree, and later edits don't change the audit.
+12. If withdrawing one entry would let a contradictory tree be filled in, the audit names that entry
+    as a suspect, and no range for the rest leaves out a figure that the tree could then have.
+13. Every contradiction in an audit really can't hold in the tree as it was given, and needs each of
+    its entries. No two share an entry, and no other entry is set aside.
+14. A suspect's correction holds exactly the figures that, given for that node, let its
+    contradiction's other entries hold along with every entry that wasn't set aside.
+15. An audit's solution is just what solving gives with the entries set aside unknown, and never
+    cites one of them.
 
 ## Other rules
 - A node has one entry. Where two reports give the same quantity, put the second on an only child,
   and add any parts to that child. Beside other children, it would count as one more part.
 - A name is only a label, so two nodes may share one.
-- Of several contradictions, the one reported is at the latest node added whose entry doesn't fit
-  those under it. If the parts are too large, it blames the largest first, until they're over. Of
-  equal parts, it takes the earliest.
+- Of several contradictions, `solve` reports the one at the latest node added whose entry doesn't
+  fit those under it. If the parts are too large, it blames the largest first, until they're over.
+  Of equal parts, it takes the earliest. It needn't cite the fewest entries possible.
+- An audit's contradictions are those found by solving, making every entry of the one reported
+  unknown, and repeating. They're listed in the order that their totals were added, and the entries
+  set aside and the suspects in the order that their nodes were.
+- An entry is a suspect if withdrawing it alone lets the tree be filled in, with its own
+  contradiction's entries put back and the others' still set aside.
+- An audit's report has a line for each contradiction, and under it a line for each suspect, or
+  "No one entry accounts for it", indented by two spaces. With no contradiction it's "No
+  contradictions". It doesn't end with a newline.
+- An audit of 110,101 nodes with 1,000 misprints in separate branches takes under five seconds, with
+  its report.
 - Cited entries are listed in the order that their nodes were added, though an explanation has those
   that it adds before those that it subtracts.
 - A solution keeps its own copy of the tree, so later edits don't change it.
