@@ -35,10 +35,16 @@ pub fn Tree.solve(self) -> Solution fails Contradiction {
     every figures: List<i128> { not @agrees(figures) }
   }
 
-  below = pass_up(self)
-  siblings = sibling_sums(self, below)
-  ranges = pass_down(self, below, siblings)
-  Solution { tree: self, below, siblings, ranges }
+  solution_from(self, pass_up(self))
+}
+
+fn solution_from(tree: Tree, take below: List<Range>) -> Solution {
+  proved require is_passed_up_from(tree.nodes, below, 0)
+  claim identical(result.tree, tree)
+
+  siblings = sibling_sums(tree, below)
+  ranges = pass_down(tree, below, siblings)
+  Solution { tree, below, siblings, ranges }
 }
 
 // Returns exactly the values that the node has in the consistent fillings.

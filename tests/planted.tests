@@ -27,6 +27,23 @@ pub fn plant(seed: u64) -> Planted {
   Planted { tree, truth: truth.map(value => i128(value)) }
 }
 
+// Returns a planted tree in which anything from one entry to most of them describes a wrong figure.
+pub fn misprinted(seed: u64) -> Tree {
+  var rng = random.new(seed +% 1)
+  Planted { tree: original, truth } = plant(seed)
+  var tree = copy original
+  for _ in 0..=rng.below(tree.size()) {
+    at = rng.below(tree.size())
+    wrong = rng.below(Int(truth[at]) * [1, 2, 10][rng.below(3)] + 3)
+    tree.set_entry(
+      Id(at),
+      if rng.below(2) == 0 { :exact(wrong) } else { describe(wrong, 3, edit rng) },
+    )
+  }
+
+  tree
+}
+
 // Returns an entry that's true of `value`.
 fn describe(value: Int, scale: Int, edit rng: random.Rng) -> Entry {
   low = max(value - rng.below(scale), 0)

@@ -1,0 +1,123 @@
+import totals { Audit, Contradiction, Id, Side, Tree }
+import ./by_hand
+import ./model { SmallTree }
+import ./planted
+
+const country = Id(0)
+const north = Id(1)
+const south = Id(2)
+const ash = Id(3)
+const birch = Id(4)
+const cedar = Id(5)
+const dale = Id(6)
+
+fn table_with(misprints: [(Id, Int)]) -> Tree {
+  var tree = Tree.new("Country", :exact(100))
+  _ = tree.add(country, "North", :exact(60))
+  _ = tree.add(country, "South", :exact(40))
+  _ = tree.add(north, "Ash", :exact(25))
+  _ = tree.add(north, "Birch", :exact(35))
+  _ = tree.add(south, "Cedar", :exact(10))
+  _ = tree.add(south, "Dale", :unknown)
+  for (id, figure) in misprints { tree.set_entry(id, :exact(figure)) }
+  tree
+}
+
+fn conflicting(audit: Audit) -> List<List<Id>> {
+  audit.findings.map(finding => finding.contradiction.nodes())
+}
+
+test "a table with no misprint has nothing set aside" {
+  audit = table_with([]).audit()
+  expect audit.findings.is_empty() and audit.set_aside.is_empty()
+  expect audit.solution.known(dale) == 30
+}
+
+test "a misprinted total is worked out from the rest, and the tree is left as it was" {
+  tree = table_with([(north, 90)])
+  audit = tree.audit()
+  expect audit.set_aside == [north, ash, birch]
+  expect audit.solution.known(north) == 60 and audit.solution.known(dale) == 30
+  expect "{audit.solution.range(ash)}" == "0 to 60"
+  for side in Side.all {
+    why = audit.solution.explain(north, side) else panic("North has both ends")
+    expect (why.added + why.subtracted).map(bound => bound.node) == [country, south]
+  }
+
+  expect tree.entry(north) == :exact(90)
+  expect tree.solve() fails Contradiction { .. }
+}
+
+test "misprints in two branches are both found" {
+  audit = table_with([(birch, 53), (cedar, 110)]).audit()
+  expect conflicting(audit) == [[north, ash, birch], [south, cedar]]
+  expect audit.set_aside == [north, south, ash, birch, cedar]
+  expect "{audit.solution.range(dale)}" == "0 to 100"
+}
+
+test "a contradiction can show only once another is set aside" {
+  audit = table_with([(ash, 250), (birch, 350)]).audit()
+  expect conflicting(audit) == [[country, ash], [north, birch]]
+  expect "{audit.solution.range(country)}" == "at least 40"
+  expect audit.solution.known(dale) == 30
+}
+
+test "two misprints can be in one contradiction" {
+  audit = table_with([(north, 90), (ash, 20)]).audit()
+  expect conflicting(audit) == [[north, ash, birch]]
+  expect audit.solution.known(north) == 60
+}
+
+test "a part that's too large by itself leaves its siblings in" {
+  audit = table_with([(birch, 350)]).audit()
+  expect audit.set_aside == [north, birch]
+  expect audit.solution.known(birch) == 35
+  expect audit.solution.filling().items == [100, 60, 40, 25, 35, 10, 30]
+}
+
+test "a rounded total that's set aside leaves no upper end" {
+  var tree = Tree.new("Town", :rounded(1200, 100, :half_up))
+  _ = tree.add(tree.root(), "North", :exact(700))
+  _ = tree.add(tree.root(), "South", :exact(600))
+  audit = tree.audit()
+  expect audit.set_aside == tree.ids()
+  expect tree.ids().all(id => "{audit.solution.range(id)}" == "at least 0")
+}
+
+test "an audit isn't changed by later edits to its tree" {
+  var tree = table_with([(birch, 350)])
+  audit = tree.audit()
+  tree.set_entry(birch, :exact(35))
+  tree.set_entry(cedar, :exact(11))
+  _ = tree.add(dale, "Dell", :unknown)
+  expect audit.set_aside == [north, birch]
+  expect audit.solution.known(dale) == 30 and audit.solution.tree.size() == 7
+  expect tree.audit().solution.known(dale) == 29
+}
+
+fn expect_as_by_hand(tree: Tree) {
+  audit = tree.audit()
+  found = by_hand.contradictions(tree)
+  expect audit.findings.map(finding => finding.contradiction) == found
+  expect audit.set_aside == by_hand.entries_of(found)
+
+  rest = by_hand.without(tree, audit.set_aside).solve()
+  expect audit.solution.filling().items == rest.filling().items
+  for id in tree.ids() {
+    expect audit.solution.tree.entry(id) == rest.tree.entry(id)
+    expect audit.solution.range(id) == rest.range(id)
+    for side in Side.all {
+      expect audit.solution.explain(id, side) == rest.explain(id, side)
+      why = audit.solution.explain(id, side) else continue
+      expect not (why.added + why.subtracted).any(bound => audit.set_aside.has(bound.node))
+    }
+  }
+}
+
+test "a small tree's audit is the one made by hand" (small: SmallTree) {
+  expect_as_by_hand(small.build())
+}
+
+test "with many misprints, a larger tree's audit is the one made by hand" (seed: u64) {
+  expect_as_by_hand(planted.misprinted(seed))
+}
