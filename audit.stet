@@ -16,7 +16,8 @@ pub type Audit {
   pub readonly solution: Solution,
 }
 
-pub data Finding { contradiction: Contradiction }
+// A contradiction and its suspects, in the order that their nodes were added. There may be none.
+pub data Finding { contradiction: Contradiction, suspects: List<Suspect> }
 
 // Finds the contradictions that you would by solving, making every entry of the one that's reported
 // unknown, and repeating until solving succeeds.
@@ -25,7 +26,7 @@ pub fn Tree.audit(self) -> Audit {
   (contradictions, below) = withdraw_contradictions(edit rest)
   set_aside = @ids().filter(id => rest.entry(id) != @entry(id))
   solution = solution_from(rest, below)
-  findings = contradictions.map(contradiction => Finding { contradiction })
+  findings = findings_for(self, solution, contradictions)
   Audit { findings, set_aside, solution }
 }
 

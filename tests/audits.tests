@@ -27,6 +27,12 @@ fn conflicting(audit: Audit) -> List<List<Id>> {
   audit.findings.map(finding => finding.contradiction.nodes())
 }
 
+fn corrections(audit: Audit) -> List<List<Text>> {
+  audit.findings.map(
+    finding => finding.suspects.map(suspect => "{suspect.name}: {suspect.correction}")
+  )
+}
+
 test "a table with no misprint has nothing set aside" {
   audit = table_with([]).audit()
   expect audit.findings.is_empty() and audit.set_aside.is_empty()
@@ -51,6 +57,7 @@ test "a misprinted total is worked out from the rest, and the tree is left as it
 test "misprints in two branches are both found" {
   audit = table_with([(birch, 53), (cedar, 110)]).audit()
   expect conflicting(audit) == [[north, ash, birch], [south, cedar]]
+  expect corrections(audit) == [["North: 78", "Ash: 7", "Birch: 35"], ["Cedar: 0 to 40"]]
   expect audit.set_aside == [north, south, ash, birch, cedar]
   expect "{audit.solution.range(dale)}" == "0 to 100"
 }
@@ -95,11 +102,38 @@ test "an audit isn't changed by later edits to its tree" {
   expect tree.audit().solution.known(dale) == 29
 }
 
+test "an entry between a total and its parts limits their corrections" {
+  var tree = table_with([(ash, 80), (birch, 30)])
+  tree.set_entry(north, :between(95, 200))
+  tree.set_entry(south, :unknown)
+  tree.set_entry(cedar, :unknown)
+  audit = tree.audit()
+  expect audit.set_aside == [country, ash, birch]
+  expect corrections(audit) == [["Country: at least 110", "Ash: 65 to 70", "Birch: 15 to 20"]]
+}
+
+test "a part isn't a suspect if the entries under it rule its correction out" {
+  var tree = table_with([(south, 50)])
+  expect corrections(tree.audit()) == [["Country: 110", "South: 40"]]
+  tree.set_entry(birch, :unknown)
+  expect corrections(tree.audit()) == [["Country: 110", "North: 50", "South: 40"]]
+}
+
+test "a correction can be larger than an Int" {
+  top = Int.max_value()
+  var tree = Tree.new("All", :exact(top - 1))
+  for name in ["A", "B", "C"] { _ = tree.add(tree.root(), name, :exact(top)) }
+  expect corrections(tree.audit()) == [["All: {i128(top) * 3}"]]
+}
+
 fn expect_as_by_hand(tree: Tree) {
   audit = tree.audit()
   found = by_hand.contradictions(tree)
   expect audit.findings.map(finding => finding.contradiction) == found
   expect audit.set_aside == by_hand.entries_of(found)
+  for finding in audit.findings {
+    expect finding.suspects == by_hand.suspects(tree, found, finding.contradiction)
+  }
 
   rest = by_hand.without(tree, audit.set_aside).solve()
   expect audit.solution.filling().items == rest.filling().items
@@ -120,4 +154,47 @@ test "a small tree's audit is the one made by hand" (small: SmallTree) {
 
 test "with many misprints, a larger tree's audit is the one made by hand" (seed: u64) {
   expect_as_by_hand(planted.misprinted(seed))
+}
+
+fn expect_one_misprint_is_caught(tree: Tree) {
+  audit = tree.audit()
+  _ = tree.solve() catch _ {
+    for id in tree.ids() {
+      mended = by_hand.without(tree, [id]).solve() catch _ { continue }
+      expect audit.findings.size == 1
+      expect audit.findings[0].suspects.any(suspect => suspect.node == id)
+      for other in tree.ids() {
+        kept = audit.solution.range(other)
+        possible = mended.range(other)
+        expect kept.has(possible.low) and kept.has(possible.high else i128.max_value())
+      }
+    }
+  }
+}
+
+test "an entry that alone spoils a tree is a suspect, and the rest lose no figure" (seed: u64) {
+  sample = planted.plant(seed)
+  for id in sample.tree.ids() {
+    for wrong in [0, Int(sample.truth[Int(id)]) * 3 + 50] {
+      var tree = copy sample.tree
+      tree.set_entry(id, :exact(wrong))
+      expect_one_misprint_is_caught(tree)
+    }
+  }
+}
+
+test "a correction holds just the figures that a search of fillings allows" (small: SmallTree) {
+  tree = small.build()
+  audit = tree.audit()
+  for finding in audit.findings {
+    entries = finding.contradiction.nodes()
+    for id in entries {
+      var trial = by_hand.without(tree, audit.set_aside.filter(other => not entries.has(other)))
+      correction = finding.suspects.first_where(suspect => suspect.node == id)?.correction
+      for figure in 0..=8 {
+        trial.set_entry(id, :exact(figure))
+        expect model.all_fillings(trial).is_empty() != (correction?.has(figure) else false)
+      }
+    }
+  }
 }

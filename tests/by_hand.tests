@@ -1,6 +1,6 @@
 // A slow audit that's written from the ticket's words. It solves the whole tree at every step, and
 // calls none of the audit's code.
-import totals { Contradiction, Id, Tree }
+import totals { Contradiction, Id, Suspect, Tree }
 
 pub fn without(tree: Tree, ids: [Id]) -> Tree {
   var blanked = copy tree
@@ -24,4 +24,12 @@ pub fn contradictions(tree: Tree) -> List<Contradiction> {
 
 pub fn entries_of(found: [Contradiction]) -> List<Id> {
   found.flat_map(contradiction => contradiction.nodes()).sorted()
+}
+
+pub fn suspects(tree: Tree, found: [Contradiction], one: Contradiction) -> List<Suspect> {
+  put_back = without(tree, entries_of(found.filter(other => other != one)))
+  one.nodes().sorted().filter_map(id => {
+    solution = without(put_back, [id]).solve() catch _ { return none }
+    Suspect { node: id, name: tree.name(id), correction: solution.range(id) }
+  })
 }
