@@ -19,6 +19,22 @@ pub type Audit {
 // A contradiction and its suspects, in the order that their nodes were added. There may be none.
 pub data Finding { contradiction: Contradiction, suspects: List<Suspect> }
 
+Audit is Shown {
+  fn text(self) -> Text {
+    if @findings.is_empty() { return "No contradictions" }
+    @findings.map(finding => "{finding}").join("\n")
+  }
+}
+
+Finding is Shown {
+  fn text(self) -> Text {
+    var text = "{@contradiction}"
+    if @suspects.is_empty() { text.add("\n  No one entry accounts for it") }
+    for suspect in @suspects { text.add("\n  {suspect}") }
+    text
+  }
+}
+
 // Finds the contradictions that you would by solving, making every entry of the one that's reported
 // unknown, and repeating until solving succeeds.
 pub fn Tree.audit(self) -> Audit {

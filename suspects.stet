@@ -10,6 +10,10 @@ part of totals
 // are set aside. `correction` is the range that its node would then have.
 pub data Suspect { node: Id, name: Text, correction: Range }
 
+Suspect is Shown {
+  fn text(self) -> Text { "{@name} may be wrong, and would have to be {@correction}" }
+}
+
 // Gives each contradiction its suspects. `rest` is the solution with all of them set aside.
 fn findings_for(given: Tree, rest: Solution, contradictions: [Contradiction]) -> List<Finding> {
   // Each contradiction is put back in this one copy, and then taken out again.

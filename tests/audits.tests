@@ -36,6 +36,7 @@ fn corrections(audit: Audit) -> List<List<Text>> {
 test "a table with no misprint has nothing set aside" {
   audit = table_with([]).audit()
   expect audit.findings.is_empty() and audit.set_aside.is_empty()
+  expect "{audit}" == "No contradictions"
   expect audit.solution.known(dale) == 30
 }
 
@@ -45,6 +46,10 @@ test "a misprinted total is worked out from the rest, and the tree is left as it
   expect audit.set_aside == [north, ash, birch]
   expect audit.solution.known(north) == 60 and audit.solution.known(dale) == 30
   expect "{audit.solution.range(ash)}" == "0 to 60"
+  expect "{audit}" == """
+    North is at least 90, but its parts come to at most 60, because Ash is at most 25 and Birch is at most 35
+      North may be wrong, and would have to be 60
+    """
   for side in Side.all {
     why = audit.solution.explain(north, side) else panic("North has both ends")
     expect (why.added + why.subtracted).map(bound => bound.node) == [country, south]
@@ -60,18 +65,38 @@ test "misprints in two branches are both found" {
   expect corrections(audit) == [["North: 78", "Ash: 7", "Birch: 35"], ["Cedar: 0 to 40"]]
   expect audit.set_aside == [north, south, ash, birch, cedar]
   expect "{audit.solution.range(dale)}" == "0 to 100"
+  expect "{audit}" == """
+    North is at most 60, but its parts come to at least 78, because Ash is at least 25 and Birch is at least 53
+      North may be wrong, and would have to be 78
+      Ash may be wrong, and would have to be 7
+      Birch may be wrong, and would have to be 35
+    South is at most 40, but its parts come to at least 110, because Cedar is at least 110
+      Cedar may be wrong, and would have to be 0 to 40
+    """
 }
 
 test "a contradiction can show only once another is set aside" {
   audit = table_with([(ash, 250), (birch, 350)]).audit()
   expect conflicting(audit) == [[country, ash], [north, birch]]
   expect "{audit.solution.range(country)}" == "at least 40"
+  expect "{audit}" == """
+    Country is at most 100, but its parts come to at least 250, because Ash is at least 250
+      Country may be wrong, and would have to be at least 290
+      Ash may be wrong, and would have to be 0 to 60
+    North is at most 60, but its parts come to at least 350, because Birch is at least 350
+      North may be wrong, and would have to be at least 350
+      Birch may be wrong, and would have to be 0 to 60
+    """
   expect audit.solution.known(dale) == 30
 }
 
 test "two misprints can be in one contradiction" {
   audit = table_with([(north, 90), (ash, 20)]).audit()
   expect conflicting(audit) == [[north, ash, birch]]
+  expect "{audit}" == """
+    North is at least 90, but its parts come to at most 55, because Ash is at most 20 and Birch is at most 35
+      No one entry accounts for it
+    """
   expect audit.solution.known(north) == 60
 }
 
@@ -80,6 +105,10 @@ test "a part that's too large by itself leaves its siblings in" {
   expect audit.set_aside == [north, birch]
   expect audit.solution.known(birch) == 35
   expect audit.solution.filling().items == [100, 60, 40, 25, 35, 10, 30]
+  expect "{audit}" == """
+    North is at most 60, but its parts come to at least 350, because Birch is at least 350
+      Birch may be wrong, and would have to be 35
+    """
 }
 
 test "a rounded total that's set aside leaves no upper end" {
@@ -89,6 +118,12 @@ test "a rounded total that's set aside leaves no upper end" {
   audit = tree.audit()
   expect audit.set_aside == tree.ids()
   expect tree.ids().all(id => "{audit.solution.range(id)}" == "at least 0")
+  expect "{audit}" == """
+    Town is at most 1249, but its parts come to at least 1300, because North is at least 700 and South is at least 600
+      Town may be wrong, and would have to be 1300
+      North may be wrong, and would have to be 550 to 649
+      South may be wrong, and would have to be 450 to 549
+    """
 }
 
 test "an audit isn't changed by later edits to its tree" {
