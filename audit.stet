@@ -38,6 +38,17 @@ Finding is Shown {
 // Finds the contradictions that you would by solving, making every entry of the one that's reported
 // unknown, and repeating until solving succeeds.
 pub fn Tree.audit(self) -> Audit {
+  claim every finding in result.findings { finding.contradiction.is_isolated_in(self) }
+  claim are_separate(result.contradictions())
+
+  // The contradictions' entries are set aside, and no others.
+  claim result.solution.tree.is_without(self, result.contradictions())
+  claim every id: Id {
+    result.set_aside.has(id) == any_cites(result.contradictions(), Int(id))
+  }
+
+  claim every at in 1..result.set_aside.size { result.set_aside[at - 1] < result.set_aside[at] }
+
   var rest = copy self
   (contradictions, below) = withdraw_contradictions(edit rest)
   set_aside = @ids().filter(id => rest.entry(id) != @entry(id))
@@ -48,17 +59,32 @@ pub fn Tree.audit(self) -> Audit {
 
 // Returns the contradictions in the order of their totals, and what `pass_up` gives without them.
 fn withdraw_contradictions(edit tree: Tree) -> (List<Contradiction>, List<Range>) {
+  claim tree.is_without(old tree, result.0) and is_passed_up_from(tree.nodes, result.1, 0)
+  claim are_separate(result.0)
+  claim every one in result.0 {
+    one.is_isolated_in(old tree) and parts_can_return(old tree, tree, one)
+  }
+
+  spec given = tree
   var below = tree.nodes.map(node => node.stated), found = List<Contradiction>()
   for at in reverse 0..tree.nodes.size {
+    invariant tree.is_without(given, found) and is_passed_up_from(tree.nodes, below, at)
+    invariant are_separate(found.reversed())
+    invariant every one in found {
+      Int(one.total.node) >= at and one.is_isolated_in(given) and parts_can_return(given, tree, one)
+    }
+
     if passed_up(tree, below, at) is some(range) {
+      proof one_range_changes(tree, below, at, range)
       below[at] = range
       continue
     }
 
     contradiction = contradiction_at(tree, below, at)
-    withdraw(edit tree, contradiction.nodes())
-    pass_up_along(tree, paths_under(tree, contradiction), edit below)
-    below[at] = range_of_parts(tree, below, at)
+    spec before = tree
+    proof is_within_same_shape(tree, tree, contradiction)
+    set_aside_one(edit tree, edit below, contradiction)
+    proof one_more_is_aside(given, before, tree, found, contradiction)
     found.push(contradiction)
   }
 
@@ -66,41 +92,184 @@ fn withdraw_contradictions(edit tree: Tree) -> (List<Contradiction>, List<Range>
   (found, below)
 }
 
-fn withdraw(edit tree: Tree, ids: [Id]) {
-  for id in ids {
+// Withdraws a contradiction's entries, and passes up again as far as its total.
+fn set_aside_one(edit tree: Tree, edit below: List<Range>, contradiction: Contradiction) {
+  proved require contradiction.is_within(tree)
+  proved require is_passed_up_from(tree.nodes, below, Int(contradiction.total.node) + 1)
+  claim is_withdrawn(old tree, tree, contradiction)
+    and parts_can_return(old tree, tree, contradiction)
+  claim is_passed_up_from(tree.nodes, below, Int(contradiction.total.node))
+
+  paths = paths_under(tree, contradiction)
+  withdraw(edit tree, contradiction)
+  proof below_is_a_plan(old tree, tree, below, contradiction)
+  pass_up_along(tree, paths, edit below)
+  range = range_of_parts(tree, below, paths.top)
+  proof one_range_changes(tree, below, paths.top, range)
+  below[paths.top] = range
+}
+
+fn withdraw(edit tree: Tree, contradiction: Contradiction) {
+  proved require contradiction.is_within(tree)
+  claim is_withdrawn(old tree, tree, contradiction)
+
+  ids = contradiction.nodes()
+  for done, id in ids {
+    invariant tree.has_shape_of(old tree)
+    invariant every at, node in tree.nodes {
+      if any i in 0..done { Int(ids[i]) == at } {
+        node.is_blank()
+      } else {
+        node.has_entry_of((old tree).nodes[at])
+      }
+    }
+
     tree.set_entry(id, :unknown) catch _ { panic("an unknown entry is valid") }
   }
 }
 
 // Returns what a node could be, going only by the entries under it.
 fn range_of_parts(tree: Tree, below: [Range], at: Size) -> Range {
+  proved require at < tree.nodes.size, is_passed_up_from(tree.nodes, below, at + 1)
+  claim result.ends_by(total_limit)
+  claim if tree.nodes[at].children.is_empty() {
+    result.low == 0 and result.high is none
+  } else {
+    is_sum(result, tree.nodes[at].children, below)
+  }
+
   parts = tree.nodes[at].children
+  proof children_fit(tree, below, at)
+  proof sum_is_a_range(parts, below)
   if parts.is_empty() { Range { low: 0, high: none } } else { sum_of(parts, below).range() }
 }
 
 // Returns a node's range in `below`, or none if its entry doesn't fit those under it.
 fn passed_up(tree: Tree, below: [Range], at: Size) -> Range? {
+  proved require at < tree.nodes.size, is_passed_up_from(tree.nodes, below, at + 1)
+  claim if result is some(range) {
+    is_passed_up(tree.nodes[at], below, range)
+  } else {
+    not tree.nodes[at].children.is_empty() and conflicts(tree.nodes[at], below)
+  }
+
   tree.nodes[at].stated.intersection(range_of_parts(tree, below, at))
 }
 
-// Returns a contradiction's parts and the nodes between them and its total, in the order added.
-fn paths_under(tree: Tree, contradiction: Contradiction) -> List<Size> {
+// `nodes` has a contradiction's parts, and the nodes between them and its total, which is `top`.
+// They're in the order that they were added.
+type Paths { top: Size, nodes: List<Size> }
+
+fn paths_under(tree: Tree, contradiction: Contradiction) -> Paths {
+  proved require contradiction.is_within(tree)
+  claim result.top == Int(contradiction.total.node) and result.are_in(tree)
+  claim every part in contradiction.parts { result.nodes.has(Int(part.node)) }
+
   top = Int(contradiction.total.node)
-  var paths = Set<Size>()
-  for part in contradiction.parts {
+  var seen = Set<Size>()
+  for done, part in contradiction.parts {
+    invariant every node in seen {
+      top < node < tree.nodes.size
+        and tree.nodes[node].parent is some(parent)
+        and (parent == top or seen.has(parent))
+    }
+
+    invariant every i in 0..done { seen.has(Int(contradiction.parts[i].node)) }
+
     var at = Int(part.node)
-    while at != top and not paths.has(at) {
-      paths.add(at)
+    while at != top and not seen.has(at) {
+      decreases at
+      invariant at == top or tree.is_under(at, top)
+      invariant every node in seen {
+        top < node < tree.nodes.size
+          and tree.nodes[node].parent is some(parent)
+          and (parent == top or parent == at or seen.has(parent))
+      }
+
+      invariant every i in 0..done { seen.has(Int(contradiction.parts[i].node)) }
+      invariant at == Int(part.node) or seen.has(Int(part.node))
+
+      proof under_is_later(tree, at, top)
+      seen.add(at)
       at = tree.nodes[at].parent else panic("a contradiction's parts are under its total")
     }
   }
 
-  paths.keys().sorted()
+  Paths { top, nodes: seen.keys().sorted() }
 }
 
 // Brings `below` up to date along the paths, after a change to entries that are on them.
-fn pass_up_along(tree: Tree, paths: [Size], edit below: List<Range>) {
-  for at in reverse paths {
-    below[at] = passed_up(tree, below, at) else panic("nothing under the total conflicts")
+fn pass_up_along(tree: Tree, paths: Paths, edit below: List<Range>) {
+  proved require paths.are_in(tree), has_plan_under(tree, paths.top)
+  proved require is_passed_up_except(tree, below, paths.top, paths.nodes)
+  claim is_passed_up_from(tree.nodes, below, paths.top + 1)
+  claim every at in 0..below.size { paths.nodes.has(at) or below[at] == (old below)[at] }
+
+  for left, at in reverse paths.nodes {
+    invariant is_passed_up_except(tree, below, paths.top, paths.nodes[..left])
+    invariant every other in 0..below.size {
+      paths.nodes.has(other) or below[other] == (old below)[other]
+    }
+
+    proof plan_leaves_no_conflict(tree, below, paths.top, at)
+    range = passed_up(tree, below, at) else panic("nothing under the total conflicts")
+    proof one_range_changes(tree, below, at, range)
+    below[at] = range
   }
+}
+
+// The claims above are written in terms of these definitions, which are never compiled.
+
+pub spec fn Audit.contradictions(self) -> [Contradiction] {
+  @findings.map(finding => finding.contradiction)
+}
+
+// Whether all that `solve` claims of a contradiction is true of this one, in this tree.
+pub spec fn Contradiction.is_isolated_in(self, tree: Tree) -> Bool {
+  @is_real(tree)
+    and tree.needs_each(@cited())
+    and is_in_node_order(@parts)
+    and @has_parts_under_total(tree)
+}
+
+// Whether the contradictions are in the order of their totals, and no two share an entry.
+pub spec fn are_separate(found: [Contradiction]) -> Bool {
+  every j in 0..found.size {
+    every i in 0..j {
+      found[i].total.node < found[j].total.node
+        and every node: Int { not (found[i].cites(node) and found[j].cites(node)) }
+    }
+  }
+}
+
+pub spec fn any_cites(found: [Contradiction], node: Int) -> Bool {
+  any one in found { one.cites(node) }
+}
+
+// Whether this is `given`, but with each entry that the contradictions cite made unknown.
+pub spec fn Tree.is_without(self, given: Tree, found: [Contradiction]) -> Bool {
+  @has_shape_of(given) and every at, node in @nodes {
+    if any_cites(found, at) {
+      node.is_blank() and given.nodes[at].entry != :unknown
+    } else {
+      node.has_entry_of(given.nodes[at])
+    }
+  }
+}
+
+// Whether the trees differ only in their entries.
+pub spec fn Tree.has_shape_of(self, other: Tree) -> Bool {
+  @nodes.size == other.nodes.size and every at, node in @nodes {
+    node.name == other.nodes[at].name
+      and node.parent == other.nodes[at].parent
+      and node.children == other.nodes[at].children
+  }
+}
+
+spec fn Node.is_blank(self) -> Bool {
+  @entry == :unknown and @stated.low == 0 and @stated.high is none
+}
+
+spec fn Node.has_entry_of(self, other: Node) -> Bool {
+  @entry == other.entry and @stated == other.stated
 }

@@ -31,6 +31,7 @@ fn contradiction_at(tree: Tree, below: [Range], at: Size) -> Contradiction {
   proved require is_passed_up_from(tree.nodes, below, at + 1), conflicts(tree.nodes[at], below)
   claim result.is_real(tree) and tree.needs_each(result.cited())
   claim is_in_node_order(result.parts) and result.has_parts_under_total(tree)
+  claim Int(result.total.node) == at and all_restrict(result.cited())
 
   node = tree.nodes[at]
   proof children_fit(tree, below, at)
@@ -104,4 +105,8 @@ pub spec fn Tree.can_all_hold(self, bounds: [Bound]) -> Bool {
 // Whether the rest of the entries could hold if any one were withdrawn.
 pub spec fn Tree.needs_each(self, bounds: [Bound]) -> Bool {
   every at in 0..bounds.size { @can_all_hold(bounds.without(at)) }
+}
+
+pub spec fn Contradiction.cites(self, node: Int) -> Bool {
+  Int(@total.node) == node or any part in @parts { Int(part.node) == node }
 }

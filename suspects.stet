@@ -16,6 +16,8 @@ Suspect is Shown {
 
 // Gives each contradiction its suspects. `rest` is the solution with all of them set aside.
 fn findings_for(given: Tree, rest: Solution, contradictions: [Contradiction]) -> List<Finding> {
+  claim result.map(finding => finding.contradiction) == contradictions
+
   // Each contradiction is put back in this one copy, and then taken out again.
   var trial = copy rest.tree, below = copy rest.below, findings = List<Finding>()
   for contradiction in contradictions {
@@ -25,12 +27,12 @@ fn findings_for(given: Tree, rest: Solution, contradictions: [Contradiction]) ->
     pass_up_along(trial, paths, edit below)
 
     top = Int(contradiction.total.node)
-    outside = ranges_from_outside(trial, below, top, rest.ranges[top], paths)
+    outside = ranges_from_outside(trial, below, top, rest.ranges[top], paths.nodes)
     suspects = entries.filter_map(id => suspect_at(trial, below, outside, id))
     findings.push(Finding { contradiction, suspects })
 
-    withdraw(edit trial, entries)
-    for at in paths { below[at] = rest.below[at] }
+    withdraw(edit trial, contradiction)
+    for at in paths.nodes { below[at] = rest.below[at] }
   }
 
   findings
