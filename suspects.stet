@@ -22,12 +22,14 @@ fn findings_for(given: Tree, rest: Solution, contradictions: [Contradiction]) ->
   }
 
   claim result.map(finding => finding.contradiction) == contradictions
+  claim every finding in result { finding.misses_nothing(given, rest.tree) }
 
   // Each contradiction is put back in this one copy, and then taken out again.
   var trial = copy rest.tree, below = copy rest.below, findings = List<Finding>()
   for done, contradiction in contradictions {
     invariant is_same(trial, rest.tree) and below == rest.below
     invariant findings.map(finding => finding.contradiction) == contradictions[..done]
+    invariant every finding in findings { finding.misses_nothing(given, rest.tree) }
 
     proof is_within_same_shape(trial, given, contradiction)
     prove is_aside(given, rest.tree, contradiction)
@@ -37,9 +39,9 @@ fn findings_for(given: Tree, rest: Solution, contradictions: [Contradiction]) ->
     pass_up_along(trial, paths, edit below)
     prove is_trial(trial, below, rest, paths.top)
 
-    outside = ranges_from_outside(trial, below, paths, rest.ranges[paths.top])
-    suspects = contradiction.nodes().filter_map(id => suspect_at(trial, below, outside, id))
-    findings.push(Finding { contradiction, suspects })
+    finding = finding_in(trial, below, rest, paths, contradiction)
+    proof holds_as_given(finding, trial, given, rest.tree)
+    findings.push(finding)
 
     proof is_within_same_shape(trial, given, contradiction)
     withdraw(edit trial, contradiction)
@@ -73,6 +75,47 @@ fn put_back(edit tree: Tree, given: Tree, contradiction: Contradiction) {
   }
 }
 
+fn finding_in(
+  trial: Tree,
+  below: [Range],
+  rest: Solution,
+  paths: Paths,
+  contradiction: Contradiction,
+) -> Finding {
+  proved require is_trial_of(contradiction, trial, below, rest, paths)
+  claim result.contradiction == contradiction and result.misses_nothing(trial, rest.tree)
+
+  outside = ranges_from_outside(trial, below, paths, rest.ranges[paths.top])
+  entries = contradiction.nodes()
+  var suspects = List<Suspect>()
+  for done, id in entries {
+    invariant every i in 0..done {
+      not trial.can_do_without(rest.tree, contradiction, entries[i])
+        or any suspect in suspects { suspect.node == entries[i] }
+    }
+
+    invariant every suspect in suspects {
+      suspect.has_every_figure(trial, rest.tree, contradiction)
+    }
+
+    at = Int(id)
+    prove contradiction.cites(at)
+    parts = range_of_parts(trial, below, at)
+    prove every figures: List<i128> {
+      if trial.agrees_without(rest.tree, contradiction, id, figures) {
+        outside.get(at) is some(around) and around.has(figures[at]) and parts.has(figures[at])
+      }
+    } by {
+      figure_is_allowed(contradiction, trial, below, rest, paths, outside, id, figures)
+    }
+
+    correction = outside.get(at)?.intersection(parts) else continue
+    suspects.push(Suspect { node: id, name: trial.name(id), correction })
+  }
+
+  Finding { contradiction, suspects }
+}
+
 // Passes `top_range` down the paths. A node's range is what the entries outside its branch allow
 // it, and it's left out if those can't all hold.
 fn ranges_from_outside(
@@ -82,6 +125,7 @@ fn ranges_from_outside(
   top_range: Range,
 ) -> Map<Size, Range> {
   proved require paths.are_in(tree), is_passed_up_from(tree.nodes, below, paths.top + 1)
+  claim is_passed_down_along(tree, below, paths.top, top_range, paths.nodes, result)
 
   prove every at in paths.top..tree.nodes.size { sum_fits(tree.nodes[at].children, below) } by {
     children_fit(tree, below, at)
@@ -96,21 +140,75 @@ fn ranges_from_outside(
 
   var outside = Map<Size, Range>()
   outside[paths.top] = top_range
-  for at in paths.nodes {
+  for done, at in paths.nodes {
+    invariant is_passed_down_along(tree, below, paths.top, top_range, paths.nodes[..done], outside)
+    invariant every other in paths.nodes[done..] { not outside.has(other) }
+
     parent = tree.nodes[at].parent else panic("the paths are under the top")
     proof split_ranges(tree.nodes[parent].children, at, below)
     proof sum_is_a_range(all_but(tree.nodes[parent].children, at), below)
     siblings = sums[parent].without(below[at]).range()
     room = outside.get(parent)?.intersection(tree.nodes[parent].stated)
-    if room?.minus(siblings) is some(left) { outside[at] = left }
+    left = room?.minus(siblings)
+    spec before = outside
+    if left is some(range) { outside[at] = range }
+
+    // Nothing that's already done depends on this node, so it's all that has to be checked.
+    prove is_left(
+      left,
+      before.get(parent),
+      tree.nodes[parent].stated,
+      all_but(tree.nodes[parent].children, at),
+      below,
+    )
+    prove outside.get(at) == left
+      and every other in 0..at { outside.get(other) == before.get(other) }
+    prove every other in paths.nodes[..done] { other < at }
   }
 
   outside
 }
 
-fn suspect_at(tree: Tree, below: [Range], outside: Map<Size, Range>, id: Id) -> Suspect? {
-  proved require Int(id) < tree.nodes.size, is_passed_up_from(tree.nodes, below, Int(id) + 1)
+// The claims of an audit are written in terms of these definitions, which are never compiled.
 
-  correction = try outside.get(Int(id))?.intersection(range_of_parts(tree, below, Int(id)))
-  Suspect { node: id, name: tree.name(id), correction }
+// Whether the figures add up, and agree with every entry of `rest`, and with each of this tree's
+// that the contradiction cites, apart from `wrong`.
+pub spec fn Tree.agrees_without(
+  self,
+  rest: Tree,
+  contradiction: Contradiction,
+  wrong: Id,
+  figures: [i128],
+) -> Bool {
+  rest.agrees(figures) and every at, node in @nodes {
+    if contradiction.cites(at) and at != Int(wrong) { node.entry.allows(figure_at(figures, at)) }
+  }
+}
+
+pub spec fn Tree.can_do_without(self, rest: Tree, contradiction: Contradiction, wrong: Id) -> Bool {
+  any figures: List<i128> { @agrees_without(rest, contradiction, wrong, figures) }
+}
+
+pub spec fn Suspect.has_every_figure(
+  self,
+  given: Tree,
+  rest: Tree,
+  contradiction: Contradiction,
+) -> Bool {
+  every figures: List<i128> {
+    if given.agrees_without(rest, contradiction, @node, figures) {
+      @correction.has(i128(figure_at(figures, Int(@node))))
+    }
+  }
+}
+
+// Whether each entry that could be the wrong one is a suspect, with every figure that it could
+// have.
+pub spec fn Finding.misses_nothing(self, given: Tree, rest: Tree) -> Bool {
+  (every suspect in @suspects { suspect.has_every_figure(given, rest, @contradiction) })
+    and every bound in @contradiction.cited() {
+      if given.can_do_without(rest, @contradiction, bound.node) {
+        any suspect in @suspects { suspect.node == bound.node }
+      }
+    }
 }

@@ -10,7 +10,7 @@ import ./range
 
 part solve, fill, explain, contradiction, audit, suspects
 part proofs/sums, proofs/branches, proofs/passes, proofs/limits, proofs/plans, proofs/bounds
-part proofs/witnesses, proofs/needed, proofs/audits, proofs/trials
+part proofs/witnesses, proofs/needed, proofs/audits, proofs/trials, proofs/corrections
 
 pub type Entry = entry.Entry
 pub type InvalidEntry = entry.InvalidEntry

@@ -41,3 +41,36 @@ proof fn parts_have_returned(given: Tree, rest: Tree, trial: Tree, contradiction
     }
   }
 }
+
+spec fn is_trial_of(
+  contradiction: Contradiction,
+  trial: Tree,
+  below: [Range],
+  rest: Solution,
+  paths: Paths,
+) -> Bool {
+  is_trial(trial, below, rest, paths.top)
+    and paths.are_in(trial)
+    and every at, node in rest.tree.nodes {
+      if contradiction.cites(at) {
+        node.is_blank() and (at == paths.top or paths.nodes.has(at))
+      } else {
+        node.has_entry_of(trial.nodes[at])
+      }
+    }
+    and contradiction.is_within(trial)
+}
+
+// A finding only depends on its contradiction's entries, which the trial has as they were given.
+proof fn holds_as_given(finding: Finding, trial: Tree, given: Tree, rest: Tree) {
+  require is_put_back(rest, trial, given, finding.contradiction),
+    finding.misses_nothing(trial, rest)
+  claim finding.misses_nothing(given, rest)
+
+  prove every id: Id {
+    every figures: List<i128> {
+      given.agrees_without(rest, finding.contradiction, id, figures)
+        == trial.agrees_without(rest, finding.contradiction, id, figures)
+    }
+  }
+}
