@@ -50,6 +50,7 @@ pub fn Tree.audit(self) -> Audit {
   claim every at in 1..result.set_aside.size { result.set_aside[at - 1] < result.set_aside[at] }
 
   claim every finding in result.findings { finding.misses_nothing(self, result.solution.tree) }
+  claim every finding in result.findings { finding.overstates_nothing(self, result.solution.tree) }
 
   var rest = copy self
   (contradictions, below) = withdraw_contradictions(edit rest)

@@ -44,6 +44,7 @@ const pin_limit = i128.max_value() - total_limit
 fn Solution.pinned(self, node: Size, value: i128) -> List<Range> {
   proved require node < @ranges.size, @ranges[node].has(value), value <= pin_limit
   claim is_plan(@tree.nodes, result) and result[node].low == value and result[node].high == value
+  claim every later in node + 1..result.size { result[later] == @below[later] }
 
   var plan = copy @below, at = node, figure = value
   plan[at] = Range { low: figure, high: figure }
@@ -52,6 +53,7 @@ fn Solution.pinned(self, node: Size, value: i128) -> List<Range> {
     invariant at <= node and is_plan_except(@tree.nodes, plan, @tree.nodes[at].parent)
     invariant @ranges[at].has(figure) and plan[at].low == figure and plan[at].high == figure
     invariant plan[node].low == value and plan[node].high == value
+    invariant every later in node + 1..plan.size { plan[later] == @below[later] }
     invariant figure - @below[at].low <= pin_limit
     invariant every other in 0..plan.size {
       plan[other] == @below[other] or other == at or (@tree.nodes[other].parent else 0) >= at

@@ -23,6 +23,7 @@ fn findings_for(given: Tree, rest: Solution, contradictions: [Contradiction]) ->
 
   claim result.map(finding => finding.contradiction) == contradictions
   claim every finding in result { finding.misses_nothing(given, rest.tree) }
+  claim every finding in result { finding.overstates_nothing(given, rest.tree) }
 
   // Each contradiction is put back in this one copy, and then taken out again.
   var trial = copy rest.tree, below = copy rest.below, findings = List<Finding>()
@@ -30,6 +31,7 @@ fn findings_for(given: Tree, rest: Solution, contradictions: [Contradiction]) ->
     invariant is_same(trial, rest.tree) and below == rest.below
     invariant findings.map(finding => finding.contradiction) == contradictions[..done]
     invariant every finding in findings { finding.misses_nothing(given, rest.tree) }
+    invariant every finding in findings { finding.overstates_nothing(given, rest.tree) }
 
     proof is_within_same_shape(trial, given, contradiction)
     prove is_aside(given, rest.tree, contradiction)
@@ -84,6 +86,7 @@ fn finding_in(
 ) -> Finding {
   proved require is_trial_of(contradiction, trial, below, rest, paths)
   claim result.contradiction == contradiction and result.misses_nothing(trial, rest.tree)
+  claim result.overstates_nothing(trial, rest.tree)
 
   outside = ranges_from_outside(trial, below, paths, rest.ranges[paths.top])
   entries = contradiction.nodes()
@@ -98,6 +101,8 @@ fn finding_in(
       suspect.has_every_figure(trial, rest.tree, contradiction)
     }
 
+    invariant every suspect in suspects { suspect.is_possible(trial, rest.tree, contradiction) }
+
     at = Int(id)
     prove contradiction.cites(at)
     parts = range_of_parts(trial, below, at)
@@ -110,7 +115,9 @@ fn finding_in(
     }
 
     correction = outside.get(at)?.intersection(parts) else continue
-    suspects.push(Suspect { node: id, name: trial.name(id), correction })
+    suspect = Suspect { node: id, name: trial.name(id), correction }
+    proof suspect_is_possible(contradiction, trial, below, rest, paths, outside, parts, suspect)
+    suspects.push(suspect)
   }
 
   Finding { contradiction, suspects }
@@ -211,4 +218,41 @@ pub spec fn Finding.misses_nothing(self, given: Tree, rest: Tree) -> Bool {
         any suspect in @suspects { suspect.node == bound.node }
       }
     }
+}
+
+// A correction's finite ends are within this. Far above it, a total might not fit in an i128.
+const correction_limit: i128 = 1 << 126
+
+pub spec fn Tree.can_be_corrected_to(
+  self,
+  rest: Tree,
+  contradiction: Contradiction,
+  wrong: Id,
+  value: Int,
+) -> Bool {
+  any figures: List<i128> {
+    @agrees_without(rest, contradiction, wrong, figures) and figure_at(figures, Int(wrong)) == value
+  }
+}
+
+// Whether it's one of the contradiction's entries, and could have each figure in its correction.
+pub spec fn Suspect.is_possible(
+  self,
+  given: Tree,
+  rest: Tree,
+  contradiction: Contradiction,
+) -> Bool {
+  contradiction.cites(Int(@node))
+    and Int(@node) < given.nodes.size
+    and @name == given.nodes[@node].name
+    and @correction.ends_by(correction_limit)
+    and every value: i128 {
+      if @correction.has(value) and value <= correction_limit {
+        given.can_be_corrected_to(rest, contradiction, @node, value)
+      }
+    }
+}
+
+pub spec fn Finding.overstates_nothing(self, given: Tree, rest: Tree) -> Bool {
+  every suspect in @suspects { suspect.is_possible(given, rest, @contradiction) }
 }

@@ -10,7 +10,12 @@ import ./range
 
 part solve, fill, explain, contradiction, audit, suspects
 part proofs/sums, proofs/branches, proofs/passes, proofs/limits, proofs/plans, proofs/bounds
-part proofs/witnesses, proofs/needed, proofs/audits, proofs/trials, proofs/corrections
+part proofs/witnesses
+part proofs/needed
+part proofs/audits
+part proofs/trials
+part proofs/corrections
+part proofs/mending
 
 pub type Entry = entry.Entry
 pub type InvalidEntry = entry.InvalidEntry

@@ -65,7 +65,8 @@ spec fn is_trial_of(
 proof fn holds_as_given(finding: Finding, trial: Tree, given: Tree, rest: Tree) {
   require is_put_back(rest, trial, given, finding.contradiction),
     finding.misses_nothing(trial, rest)
-  claim finding.misses_nothing(given, rest)
+  require finding.overstates_nothing(trial, rest)
+  claim finding.misses_nothing(given, rest) and finding.overstates_nothing(given, rest)
 
   prove every id: Id {
     every figures: List<i128> {
