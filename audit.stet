@@ -52,6 +52,20 @@ pub fn Tree.audit(self) -> Audit {
   claim every finding in result.findings { finding.misses_nothing(self, result.solution.tree) }
   claim every finding in result.findings { finding.overstates_nothing(self, result.solution.tree) }
 
+  // A tree that can be filled in loses no entry, and one that can't is never passed as sound.
+  claim result.findings.is_empty() == @can_be_filled() by { finds_something(self, result) }
+
+  // A lone misprint is a suspect of the only contradiction, and no range leaves out a true figure.
+  claim every wrong: Id {
+    every figures: List<i128> {
+      if not @can_be_filled() and @agrees_except(Int(wrong), figures) {
+        result.catches(wrong, figures)
+      }
+    }
+  } by {
+    one_misprint_is_caught(self, result, wrong, figures)
+  }
+
   var rest = copy self
   (contradictions, below) = withdraw_contradictions(edit rest)
   set_aside = @ids().filter(id => rest.entry(id) != @entry(id))
@@ -225,6 +239,22 @@ fn pass_up_along(tree: Tree, paths: Paths, edit below: List<Range>) {
 
 pub spec fn Audit.contradictions(self) -> [Contradiction] {
   @findings.map(finding => finding.contradiction)
+}
+
+pub spec fn Tree.can_be_filled(self) -> Bool {
+  any figures: List<i128> { @agrees(figures) }
+}
+
+// Whether the figures add up, and agree with every entry but one.
+pub spec fn Tree.agrees_except(self, wrong: Int, figures: [i128]) -> Bool {
+  @adds_up(figures) and every at, node in @nodes { at == wrong or node.entry.allows(figures[at]) }
+}
+
+pub spec fn Audit.catches(self, wrong: Id, figures: [i128]) -> Bool {
+  @findings.size == 1
+    and (any suspect in @findings[0].suspects { suspect.node == wrong })
+    and figures.size == @solution.ranges.size
+    and every at, range in @solution.ranges { range.has(figures[at]) }
 }
 
 // Whether all that `solve` claims of a contradiction is true of this one, in this tree.

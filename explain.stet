@@ -65,6 +65,16 @@ pub fn Solution.explain(self, id: Id, side: Side) -> Explanation? {
     is_in_node_order(why.added) and is_in_node_order(why.subtracted)
   }
 
+  // A blank is never cited, so nor is an entry that an audit has set aside.
+  claim if result is some(why) {
+    every bound in why.added + why.subtracted { @tree.entry(bound.node) != :unknown }
+  } by {
+    if result is some(why) {
+      cites_no_blank(@tree, why.added, side)
+      cites_no_blank(@tree, why.subtracted, side.opposite())
+    }
+  }
+
   value = try @range(id).end(side)
   spec is_own = @tree.nodes[id].stated.end(side) == value
   prove is_within(@below[Int(id)], @tree.nodes[id].stated)

@@ -15,7 +15,7 @@ part proofs/needed
 part proofs/audits
 part proofs/trials
 part proofs/corrections
-part proofs/mending
+part proofs/mending, proofs/misprints
 
 pub type Entry = entry.Entry
 pub type InvalidEntry = entry.InvalidEntry

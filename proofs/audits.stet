@@ -182,12 +182,8 @@ proof fn cites_given_entries(given: Tree, rest: Tree, contradiction: Contradicti
     }
   }
 
-  prove every bound in contradiction.cited() {
-    Int(bound.node) < rest.nodes.size and rest.nodes[bound.node].entry != :unknown
-  } by {
-    prove bound.value <= entry_limit
-    prove not rest.nodes[bound.node].stated.has(just_past(bound))
-  }
+  cites_no_blank(rest, [contradiction.total], contradiction.total.side)
+  cites_no_blank(rest, contradiction.parts, contradiction.total.side.opposite())
 }
 
 proof fn is_isolated_in_given(given: Tree, rest: Tree, contradiction: Contradiction) {

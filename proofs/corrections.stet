@@ -50,11 +50,6 @@ spec fn is_passed_down_along(
   }
 }
 
-spec fn agrees_except(tree: Tree, wrong: Int, figures: [i128]) -> Bool {
-  tree.adds_up(figures)
-    and every at, node in tree.nodes { at == wrong or node.stated.has(figures[at]) }
-}
-
 // `below` still holds a node's figure if the wrong entry is outside its branch.
 proof fn below_holds_other_figure(
   tree: Tree,
@@ -64,7 +59,7 @@ proof fn below_holds_other_figure(
   at: Size,
 ) {
   require at < tree.nodes.size, wrong < tree.nodes.size, is_passed_up_from(tree.nodes, below, at)
-  require agrees_except(tree, wrong, figures), in_branch(tree, wrong, at) == 0
+  require tree.agrees_except(wrong, figures), in_branch(tree, wrong, at) == 0
   decreases tree.nodes.size - at
   claim below[at].has(figures[at])
 
@@ -105,7 +100,7 @@ proof fn outside_holds_figure(
   require paths.are_in(tree), is_passed_up_from(tree.nodes, below, paths.top + 1)
   require is_passed_down_along(tree, below, paths.top, top_range, paths.nodes, outside)
   require wrong < tree.nodes.size,
-    agrees_except(tree, wrong, figures),
+    tree.agrees_except(wrong, figures),
     top_range.has(figures[paths.top])
   require at == paths.top or paths.nodes.has(at), in_branch(tree, wrong, at) == 1
   decreases at
@@ -150,7 +145,7 @@ proof fn figure_is_allowed(
 
   wrong = Int(id)
   same_sums(rest.tree, trial)
-  prove agrees_except(trial, wrong, figures)
+  prove trial.agrees_except(wrong, figures)
   range_holds_figure(rest, figures, paths.top)
   outside_holds_figure(trial, below, paths, rest.ranges[paths.top], outside, wrong, figures, wrong)
   prove every child in trial.nodes[id].children { below[child].has(figures[child]) } by {

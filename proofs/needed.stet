@@ -94,6 +94,21 @@ spec fn all_restrict(bounds: [Bound]) -> Bool {
   every bound in bounds { bound.side == :high or bound.value > 0 }
 }
 
+proof fn cites_no_blank(tree: Tree, bounds: [Bound], side: Side) {
+  require tree.states_all(bounds, side), all_restrict(bounds)
+  claim every bound in bounds { tree.entry(bound.node) != :unknown } by {
+    rules_out_a_value(tree.nodes[bound.node], bound.side, bound.value)
+  }
+}
+
+proof fn rules_out_a_value(node: Node, side: Side, end: i128) {
+  require node.stated.end(side) == end, side == :high or end > 0
+  claim node.entry != :unknown
+
+  past: i128 = if side == :low { end - 1 } else { end + 1 }
+  prove node.stated.has(past) == node.entry.allows(past)
+}
+
 // A bound that's the sum of some parts is broken by moving any one of them just past its own.
 proof fn sum_needs_each(tree: Tree, bound: Bound, parts: [Bound]) {
   require are_parts_of(tree, parts, bound.side, Int(bound.node)), all_restrict(parts)

@@ -1,0 +1,64 @@
+// What an audit's other claims come to, for a tree with no misprint or with just one.
+
+part of totals
+
+spec fn is_audit_of(audit: Audit, tree: Tree) -> Bool {
+  audit.solution.tree.is_without(tree, audit.contradictions())
+    and are_separate(audit.contradictions())
+    and every finding in audit.findings {
+      finding.contradiction.is_real(tree) and finding.misses_nothing(tree, audit.solution.tree)
+    }
+}
+
+proof fn cites_the_wrong_entry(
+  tree: Tree,
+  contradiction: Contradiction,
+  wrong: Int,
+  figures: List<i128>,
+) {
+  require contradiction.is_real(tree), tree.agrees_except(wrong, figures)
+  claim contradiction.cites(wrong) and wrong >= 0
+
+  prove not (tree.allows_at([contradiction.total], figures)
+    and tree.allows_at(contradiction.parts, figures))
+}
+
+proof fn finds_something(tree: Tree, audit: Audit) {
+  require is_audit_of(audit, tree)
+  claim audit.findings.is_empty() == tree.can_be_filled()
+
+  if audit.findings.is_empty() {
+    same_sums(audit.solution.tree, tree)
+    prove tree.agrees(fill(audit.solution.tree, audit.solution.below))
+  } else {
+    prove every figures: List<i128> { not tree.agrees(figures) } by {
+      if tree.agrees(figures) {
+        cites_the_wrong_entry(tree, audit.findings[0].contradiction, -1, figures)
+      }
+    }
+  }
+}
+
+proof fn one_misprint_is_caught(tree: Tree, audit: Audit, wrong: Id, figures: List<i128>) {
+  require is_audit_of(audit, tree),
+    not tree.can_be_filled(),
+    tree.agrees_except(Int(wrong), figures)
+  claim audit.catches(wrong, figures)
+
+  rest = audit.solution.tree
+  found = audit.contradictions()
+  finds_something(tree, audit)
+
+  // Every contradiction cites the wrong entry, and no two share one.
+  cites_the_wrong_entry(tree, found[0], Int(wrong), figures)
+  cites_the_wrong_entry(tree, found[found.size - 1], Int(wrong), figures)
+  prove found.size == 1 and any_cites(found, Int(wrong))
+
+  same_sums(rest, tree)
+  prove rest.agrees(figures)
+  prove tree.agrees_without(rest, found[0], wrong, figures)
+  prove tree.can_do_without(rest, found[0], wrong)
+  prove every at, range in audit.solution.ranges { range.has(figures[at]) } by {
+    range_holds_figure(audit.solution, figures, at)
+  }
+}
