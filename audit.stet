@@ -86,7 +86,6 @@ fn withdraw_contradictions(edit tree: Tree) -> (List<Contradiction>, List<Range>
   var below = tree.nodes.map(node => node.stated), found = List<Contradiction>()
   for at in reverse 0..tree.nodes.size {
     invariant tree.is_without(given, found) and is_passed_up_from(tree.nodes, below, at)
-    invariant are_separate(found.reversed())
     invariant every one in found {
       Int(one.total.node) >= at and one.is_isolated_in(given) and parts_can_return(given, tree, one)
     }

@@ -27,11 +27,8 @@ fn findings_for(given: Tree, rest: Solution, contradictions: [Contradiction]) ->
 
   // Each contradiction is put back in this one copy, and then taken out again.
   var trial = copy rest.tree, below = copy rest.below, findings = List<Finding>()
-  for done, contradiction in contradictions {
+  for contradiction in contradictions {
     invariant is_same(trial, rest.tree) and below == rest.below
-    invariant findings.map(finding => finding.contradiction) == contradictions[..done]
-    invariant every finding in findings { finding.misses_nothing(given, rest.tree) }
-    invariant every finding in findings { finding.overstates_nothing(given, rest.tree) }
 
     proof is_within_same_shape(trial, given, contradiction)
     prove is_aside(given, rest.tree, contradiction)
@@ -45,7 +42,6 @@ fn findings_for(given: Tree, rest: Solution, contradictions: [Contradiction]) ->
     proof holds_as_given(finding, trial, given, rest.tree)
     findings.push(finding)
 
-    proof is_within_same_shape(trial, given, contradiction)
     withdraw(edit trial, contradiction)
     for restored, at in paths.nodes {
       invariant below.size == rest.below.size and every other in 0..below.size {
@@ -91,17 +87,10 @@ fn finding_in(
   outside = ranges_from_outside(trial, below, paths, rest.ranges[paths.top])
   entries = contradiction.nodes()
   var suspects = List<Suspect>()
-  for done, id in entries {
-    invariant every i in 0..done {
-      not trial.can_do_without(rest.tree, contradiction, entries[i])
-        or any suspect in suspects { suspect.node == entries[i] }
-    }
-
+  for id in entries {
     invariant every suspect in suspects {
       suspect.has_every_figure(trial, rest.tree, contradiction)
     }
-
-    invariant every suspect in suspects { suspect.is_possible(trial, rest.tree, contradiction) }
 
     at = Int(id)
     prove contradiction.cites(at)

@@ -141,21 +141,11 @@ proof fn below_is_a_plan(
   require is_passed_up_from(before.nodes, below, Int(contradiction.total.node) + 1)
   claim has_plan_under(after, Int(contradiction.total.node))
     and parts_can_return(before, after, contradiction)
-
-  prove is_plan_under(before, below, Int(contradiction.total.node))
-  prove is_plan_under(after, below, Int(contradiction.total.node))
-  prove is_plan_with_parts(before, after, contradiction, below)
 }
 
 proof fn same_sums(a: Tree, b: Tree) {
   require a.has_shape_of(b)
   claim every figures: List<i128> { a.adds_up(figures) == b.adds_up(figures) }
-}
-
-proof fn same_ancestors(a: Tree, b: Tree, node: Int, top: Int) {
-  require a.has_shape_of(b)
-  decreases node
-  claim a.is_under(node, top) == b.is_under(node, top)
 }
 
 proof fn is_within_same_shape(a: Tree, b: Tree, contradiction: Contradiction) {
@@ -166,7 +156,6 @@ proof fn is_within_same_shape(a: Tree, b: Tree, contradiction: Contradiction) {
     contradiction.total.node < part.node
       and a.is_under(Int(part.node), Int(contradiction.total.node))
   } by {
-    same_ancestors(a, b, Int(part.node), Int(contradiction.total.node))
     under_is_later(b, Int(part.node), Int(contradiction.total.node))
   }
 }
@@ -195,16 +184,9 @@ proof fn is_isolated_in_given(given: Tree, rest: Tree, contradiction: Contradict
   claim contradiction.is_isolated_in(given)
 
   cited = contradiction.cited()
-  same_sums(rest, given)
-  is_within_same_shape(given, rest, contradiction)
-  prove every bound in cited {
-    Int(bound.node) < rest.nodes.size
-      and rest.nodes[bound.node].has_entry_of(given.nodes[bound.node])
-  }
 
   prove contradiction.is_real(given)
   prove every at in 0..cited.size { given.can_all_hold(cited.without(at)) } by {
-    prove rest.can_all_hold(cited.without(at))
     same_entries_hold(given, rest, cited.without(at))
   }
 }
@@ -217,13 +199,6 @@ proof fn same_entries_hold(given: Tree, rest: Tree, bounds: [Bound]) {
   }
 
   claim given.can_all_hold(bounds)
-
-  same_sums(rest, given)
-  prove every figures: List<i128> {
-    if rest.adds_up(figures) and rest.allows_at(bounds, figures) { given.can_all_hold(bounds) }
-  } by {
-    all_can_hold(given, bounds, figures)
-  }
 }
 
 // Whether the parts can return doesn't suffer from withdrawing more, or from how many were before.
@@ -242,12 +217,6 @@ proof fn parts_can_still_return(
   }
 
   claim parts_can_return(given, after, contradiction)
-
-  prove every plan: List<Range> {
-    if is_plan_with_parts(earlier, before, contradiction, plan) {
-      is_plan_with_parts(given, after, contradiction, plan)
-    }
-  }
 }
 
 proof fn one_more_is_aside(
@@ -271,15 +240,5 @@ proof fn one_more_is_aside(
   cites_given_entries(given, before, next)
   is_isolated_in_given(given, before, next)
   parts_can_still_return(given, before, after, after, next)
-  prove every one in found { parts_can_return(given, after, one) } by {
-    parts_can_still_return(given, given, before, after, one)
-  }
-
-  prove every node: Int {
-    any_cites(found + [next], node) == (any_cites(found, node) or next.cites(node))
-  }
-
-  prove every node: Int {
-    if next.cites(node) { 0 <= node < before.nodes.size and not any_cites(found, node) }
-  }
+  prove every one in found { parts_can_return(given, after, one) }
 }

@@ -83,6 +83,7 @@ proof fn is_in_one_branch(tree: Tree, node: Size, parent: Size, at: Size) {
     in_branch(tree, node, sibling) == 0
   }
 
+  // The node is in just one of the children's branches, and that one is taken.
   branch_splits(tree, node, parent)
   split_off(tree.nodes[parent].children, at, part => in_branch(tree, node, part))
 }
@@ -144,8 +145,6 @@ proof fn figure_is_allowed(
     or can_add_up_to(trial.nodes[id].children, below, figures[Int(id)])
 
   wrong = Int(id)
-  same_sums(rest.tree, trial)
-  prove trial.agrees_except(wrong, figures)
   range_holds_figure(rest, figures, paths.top)
   outside_holds_figure(trial, below, paths, rest.ranges[paths.top], outside, wrong, figures, wrong)
   prove every child in trial.nodes[id].children { below[child].has(figures[child]) } by {

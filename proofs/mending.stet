@@ -24,11 +24,6 @@ spec fn can_be_pinned(tree: Tree, below: [Range], at: Size, value: i128) -> Bool
   any plan: List<Range> { is_pinned(tree, below, plan, at, value) }
 }
 
-proof fn is_one_way_to_pin(tree: Tree, below: [Range], plan: [Range], at: Size, value: i128) {
-  require is_pinned(tree, below, plan, at, value)
-  claim can_be_pinned(tree, below, at, value)
-}
-
 // Up to the total, a plan for the rest of the tree will do for the trial.
 proof fn top_can_be_pinned(trial: Tree, below: [Range], rest: Solution, top: Size, value: i128) {
   require is_trial(trial, below, rest, top), rest.ranges[top].has(value), value <= pin_limit
@@ -37,15 +32,12 @@ proof fn top_can_be_pinned(trial: Tree, below: [Range], rest: Solution, top: Siz
   above = rest.pinned(top, value)
   plan = above[..top + 1] + below[top + 1..]
   prove every at in 0..top { can_be_shared(trial.nodes[at], plan, plan[at]) } by {
-    prove can_be_shared(rest.tree.nodes[at], above, above[at])
     same_ranges(trial.nodes[at].children, plan, above)
   }
 
   prove every at in top + 1..plan.size { can_be_shared(trial.nodes[at], plan, plan[at]) } by {
     same_ranges(trial.nodes[at].children, plan, below)
   }
-
-  is_one_way_to_pin(trial, below, plan, top, value)
 }
 
 proof fn child_can_be_pinned(
@@ -68,14 +60,11 @@ proof fn child_can_be_pinned(
     plan = before.with_item_at(at, just(value))
     split_ranges(children, at, plan)
     same_ranges(all_but(children, at), plan, below)
-    prove can_be_shared(tree.nodes[parent], plan, plan[parent])
     prove every other in 0..plan.size {
       other == at or other == parent or can_be_shared(tree.nodes[other], plan, plan[other])
     } by {
       same_ranges(tree.nodes[other].children, before, plan)
     }
-
-    is_one_way_to_pin(tree, below, plan, at, value)
   }
 }
 
@@ -202,7 +191,6 @@ proof fn suspect_is_possible(
   at = Int(suspect.node)
   range_fits(rest, paths.top)
   outside_fits(trial, below, paths, rest.ranges[paths.top], outside, at)
-  sum_is_a_range(trial.nodes[at].children, below)
   prove every value: i128 {
     if suspect.correction.has(value) and value <= correction_limit {
       trial.can_be_corrected_to(rest.tree, contradiction, suspect.node, value)

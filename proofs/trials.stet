@@ -34,12 +34,6 @@ proof fn parts_have_returned(given: Tree, rest: Tree, trial: Tree, contradiction
   require parts_can_return(given, rest, contradiction),
     is_put_back(rest, trial, given, contradiction)
   claim has_plan_under(trial, Int(contradiction.total.node))
-
-  prove every plan: List<Range> {
-    if is_plan_with_parts(given, rest, contradiction, plan) {
-      is_plan_under(trial, plan, Int(contradiction.total.node))
-    }
-  }
 }
 
 spec fn is_trial_of(
@@ -67,11 +61,4 @@ proof fn holds_as_given(finding: Finding, trial: Tree, given: Tree, rest: Tree) 
     finding.misses_nothing(trial, rest)
   require finding.overstates_nothing(trial, rest)
   claim finding.misses_nothing(given, rest) and finding.overstates_nothing(given, rest)
-
-  prove every id: Id {
-    every figures: List<i128> {
-      given.agrees_without(rest, finding.contradiction, id, figures)
-        == trial.agrees_without(rest, finding.contradiction, id, figures)
-    }
-  }
 }
