@@ -252,8 +252,10 @@ pub spec fn Tree.agrees_except(self, wrong: Int, figures: [i128]) -> Bool {
 pub spec fn Audit.catches(self, wrong: Id, figures: [i128]) -> Bool {
   @findings.size == 1
     and (any suspect in @findings[0].suspects { suspect.node == wrong })
-    and figures.size == @solution.ranges.size
-    and every at, range in @solution.ranges { range.has(figures[at]) }
+    and figures.size == @solution.tree.size()
+    and every id: Id {
+      if Int(id) < figures.size { @solution.range(id).has(figures[Int(id)]) }
+    }
 }
 
 // Whether all that `solve` claims of a contradiction is true of this one, in this tree.

@@ -73,6 +73,7 @@ fn put_back(edit tree: Tree, given: Tree, contradiction: Contradiction) {
   }
 }
 
+// Finds the suspects of the contradiction that's been put back in `trial`.
 fn finding_in(
   trial: Tree,
   below: [Range],
