@@ -2,7 +2,8 @@
 A Stet package that fills in the blanks in a hierarchy where children add up to their parent. Give
 it a tree of nonnegative whole numbers, each exact, bounded, rounded or unknown. It finds the tight
 range of every node, explains any bound by the entries behind it, and produces a complete set of
-figures. If the entries can't all hold, it says which ones conflict.
+figures. If the entries can't all hold, it says which ones conflict, and an audit says which could
+be the misprints and solves the rest.
 
 Add it to your project with `stet add PATH_TO_THIS_FOLDER local/totals`, and then:
 
@@ -49,6 +50,53 @@ child for the rest.
 A negative figure, bounds in the wrong order, a unit under 1, or a rounded figure that isn't a
 multiple of its unit fails with `InvalidEntry`, and leaves the tree as it was.
 
+## Auditing a table that has misprints
+One misprint makes `solve` fail for the whole tree. `audit` never fails. It sets aside every entry
+of the contradiction that `solve` would report, by treating them as unknown, and repeats until the
+rest can be solved. The tree itself isn't changed.
+
+```stet
+import local/totals { Tree }
+
+fn main() {
+  var tree = Tree.new("Country", :exact(100))
+  north = tree.add(tree.root(), "North", :exact(60))
+  south = tree.add(tree.root(), "South", :exact(40))
+  _ = tree.add(north, "Ash", :exact(25))
+  _ = tree.add(north, "Birch", :exact(53))  // This should be 35,
+  _ = tree.add(south, "Cedar", :exact(110))  // and this should be 10.
+  dale = tree.add(south, "Dale", :unknown)
+
+  audit = tree.audit()
+  Console.print("{audit}")
+  Console.print("Without {audit.set_aside.size} entries, Dale is {audit.solution.range(dale)}")
+}
+```
+```text
+North is at most 60, but its parts come to at least 78, because Ash is at least 25 and Birch is at least 53
+  North may be wrong, and would have to be 78
+  Ash may be wrong, and would have to be 7
+  Birch may be wrong, and would have to be 35
+South is at most 40, but its parts come to at least 110, because Cedar is at least 110
+  Cedar may be wrong, and would have to be 0 to 40
+Without 5 entries, Dale is 0 to 100
+```
+An entry is a *suspect* if withdrawing it alone lets the tree be filled in, while the other
+contradictions stay set aside. Its *correction* is the range that its node then has. A contradiction
+may have no suspect, and corrections from different contradictions may not hold together: North
+can't be 78 if South is 40.
+
+**A misprint that contradicts nothing goes unnoticed.** So with several misprints, a range for the
+rest can still miss the true figure, and so can a correction.
+
+**An audit is slow if many contradictions are stacked over one wide or deep branch.** It takes about
+as long as a few solves, and then for each contradiction it goes through the nodes between the total
+and its parts, and all of their children. Contradictions in separate branches don't share those, so
+1,000 misprints among 110,000 nodes take about 0.05 s, and half a million among a million nodes take
+about a second. But 1,000 totals in a chain, each contradicted by one of the same 100,000 leaves,
+take about 5 s, and about 20 s if they each reach their parts through the same chain of 100,000
+blanks.
+
 ## Calls
 | Call | What it does |
 |-|-|
@@ -63,6 +111,11 @@ multiple of its unit fails with `InvalidEntry`, and leaves the tree as it was.
 | `solution.filling()` | Returns a figure for every node, as `filling[id]`. It's consistent, but it isn't an estimate |
 | `solution.filling_at(id, side)` | Returns a filling in which the node is at that end of its range |
 | `contradiction.nodes()` | Lists the entries that conflict. Its `total` and `parts` have their bounds |
+| `tree.audit()` | Returns an `Audit`, which prints as a report |
+| `audit.findings` | Has a `Finding` for each contradiction, in the order that their totals were added. Each has its `contradiction` and its `suspects` |
+| `finding.suspects` | Has each suspect's `node`, `name` and `correction`, in the order that the nodes were added |
+| `audit.set_aside` | Lists the ids of the entries set aside, in the order that their nodes were added |
+| `audit.solution` | Is the `Solution` for the rest, with the same ids |
 
 `explain` and `filling_at` return none only for the high end of a range that has no limit. Entries
 are `Int`s and results are `i128`s, so that totals don't overflow. An `Id` belongs to the tree that
@@ -97,6 +150,21 @@ entry. These hold for every tree.
 - A lower bound of 0 cites nothing. Any other bound that a node's own entry gives cites that alone.
 - Each bound that's cited has its node's name, and is what that node's entry says. `parts`, `added`
   and `subtracted` are each in the order that the nodes were added.
+- An explanation never cites an unknown entry.
+
+**Audits**
+- An audit lists no contradiction exactly when the tree has a consistent filling.
+- Each contradiction listed can't hold in the tree as it was given, and needs each of its entries.
+  No two share an entry, and they're in the order that their totals were added.
+- `set_aside` lists just their entries, in order. The solution is for the same tree with just those
+  made unknown, so all of the above holds for it, and it never cites one of them.
+- An entry of a contradiction is a suspect exactly when the contradiction's other entries can hold
+  along with every entry that wasn't set aside. Its correction holds exactly the figures that its
+  node can then have. For a correction with no upper end, that its figures occur is proved up to
+  2^126.
+- If withdrawing one entry would let a contradictory tree be filled in, the audit lists one
+  contradiction, that entry is a suspect, and no range for the rest leaves out a figure that the
+  tree could then have.
 
 **Entries and edits**
 - An entry allows just the values that its definition in entry.stet does, and is refused only if
@@ -115,10 +183,14 @@ That takes two things of the caller, which are checked at run time and panic if 
 ## What's only tested
 - Which contradiction is reported when there are several, and which parts it blames when it has a
   choice. NOTES.md has those rules.
-- The text of messages, including the names, figures and sum that they print.
+- That an audit's contradictions are the very ones that solving again and again would report, and
+  that its suspects are listed once each, in order.
+- The text of messages and of an audit's report, including the names, figures and sum that they
+  print.
 - Which figures `filling_at` gives the other nodes, where there's a choice.
-- That trees of a million nodes, with the largest figures, can be solved and explained. No bound on
-  time or memory is proved.
+- That trees of a million nodes, with the largest figures, can be solved and explained, and that
+  trees of that size can be audited. No bound on time or memory is proved.
 
 The tests also compare the ranges, fillings and contradictions of small trees with a search of every
-filling, and the rounding rules with those of Stet's standard library.
+filling, and the rounding rules with those of Stet's standard library. They compare audits with a
+slow one that solves the whole tree at every step.
