@@ -1,7 +1,11 @@
 # Notes
 
 ## Open questions about the spec
-None.
+- **What should `filling_as_printed` do when the printed figures can't all be kept?** A total of 100
+  with parts of 30, 30 and 30, all rounded to 10, is a sound table whose printed figures don't add
+  up. That's common, and the ticket doesn't cover it. Rule 4 outranks the ticket there, so some
+  figures move, as rule 17 says, and this table gives 100, 32, 34, 34. Nothing flags those that
+  moved. It could instead fail, or keep parts before their totals, or move many figures a little.
 
 ## Rules that must always hold
 1. A range never leaves out a value that the node could have.
@@ -27,10 +31,20 @@ None.
     contradiction's other entries hold along with every entry that wasn't set aside.
 15. An audit's solution is just what solving gives with the entries set aside unknown, and never
     cites one of them.
+16. If some consistent filling has every rounded entry's printed figure, `filling_as_printed` does.
+    In a tree with no rounded entry, it's the same as `filling`.
+17. Otherwise it moves a printed figure only if that can't be kept along with those that it keeps,
+    and no figure could be nearer to what was printed without another being farther.
+18. Given its figures for the rounded entries, `filling_as_printed` makes the grand total as small
+    as it can be, and gives earlier children as much as they can take.
 
 ## Other rules
 - A node has one entry. Where two reports give the same quantity, put the second on an only child,
   and add any parts to that child. Beside other children, it would count as one more part.
+- Where printed figures clash, `filling_as_printed` goes through them as an indented table lists
+  them: a total before its parts, and a child and all that's under it before a later child. It keeps
+  each that fits with those already kept. Then, in the same order, it puts each of the others as
+  near as it can be. It needn't move the fewest figures possible.
 - A name is only a label, so two nodes may share one.
 - Of several contradictions, `solve` reports the one at the latest node added whose entry doesn't
   fit those under it. If the parts are too large, it blames the largest first, until they're over.
