@@ -105,6 +105,14 @@ fn Sum.without(self, part: Range) -> Sum {
   }
 }
 
+fn Sum.plus(self, part: Range) -> Sum {
+  Sum {
+    low: @low + part.low,
+    finite_high: @finite_high + (part.high else 0),
+    unbounded: if part.high is none { @unbounded + 1 } else { @unbounded },
+  }
+}
+
 fn Sum.range(self) -> Range {
   proved require @low >= 0, @unbounded > 0 or @low <= @finite_high
 

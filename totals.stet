@@ -8,7 +8,7 @@ must not panic
 import ./entry { entry_limit }
 import ./range
 
-part solve, fill, explain, contradiction, audit, suspects
+part solve, fill, printed, explain, contradiction, audit, suspects
 part proofs/sums, proofs/branches, proofs/passes, proofs/limits, proofs/plans, proofs/bounds
 part proofs/witnesses
 part proofs/needed

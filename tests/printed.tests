@@ -1,0 +1,155 @@
+import totals { Entry, Id, Tree }
+import ./model { SmallTree }
+import ./planted
+
+// Each row has the position of its parent, and its entry.
+fn table_of(top: Entry, rows: [(Int, Entry)]) -> Tree {
+  var tree = Tree.new("n0", top)
+  for (parent, entry) in rows { _ = tree.add(Id(parent), "n{tree.size()}", entry) }
+  tree
+}
+
+fn tens(shown: Int) -> Entry { :rounded(shown, 10, :half_up) }
+
+fn hundreds(shown: Int) -> Entry { :rounded(shown, 100, :half_up) }
+
+fn as_printed(tree: Tree) -> List<i128> { tree.solve().filling_as_printed().items }
+
+test "a printed total stays, and that adds no knowledge" {
+  tree =
+    table_of(hundreds(1200), [(0, :exact(700)), (0, :unknown), (1, :exact(450)), (1, :unknown)])
+  south = Id(2)
+  solution = tree.solve()
+  expect solution.filling_as_printed().items == [1200, 700, 500, 450, 250]
+  expect solution.filling_as_printed()[south] == 500
+  expect solution.filling().items == [1150, 700, 450, 450, 250]
+  expect "{solution.range(south)}" == "450 to 549"
+  expect solution.known(south) is none and solution.known(tree.root()) is none
+}
+
+test "printed figures that add up all stay" {
+  tree = table_of(tens(100), [(0, tens(30)), (0, tens(50)), (0, tens(20))])
+  expect as_printed(tree) == [100, 30, 50, 20]
+  expect tree.solve().filling().items == [95, 34, 46, 15]
+}
+
+test "figures that were rounded down or up stay, and the total is as small as it can then be" {
+  tree = table_of(:unknown, [
+    (0, :rounded(300, 100, :down)),
+    (0, :rounded(200, 100, :up)),
+    (0, :at_least(5)),
+  ])
+  expect as_printed(tree) == [505, 300, 200, 5]
+}
+
+test "earlier children get as much as the printed figures leave" {
+  tree = table_of(:rounded(1000, 100, :nearest), [
+    (0, :between(100, 400)),
+    (0, :unknown),
+    (0, :rounded(300, 100, :half_even)),
+  ])
+  expect as_printed(tree) == [1000, 400, 300, 300]
+}
+
+test "a printed 0 stays" {
+  tree = table_of(:exact(100), [(0, tens(60)), (0, :unknown), (1, tens(0)), (1, :unknown)])
+  expect as_printed(tree) == [100, 60, 40, 0, 60]
+}
+
+test "a bounded entry has no printed figure" {
+  tree = table_of(:between(10, 20), [(0, :at_most(4)), (0, :unknown)])
+  expect as_printed(tree) == [10, 4, 6]
+  expect tree.solve().filling().items == [10, 4, 6]
+}
+
+test "a printed figure that an audit set aside has no say" {
+  tree = table_of(:exact(100), [
+    (0, tens(90)),
+    (0, tens(40)),
+    (1, :exact(25)),
+    (1, :exact(35)),
+    (2, :exact(10)),
+    (2, :unknown),
+  ])
+  audit = tree.audit()
+  expect audit.set_aside == [Id(1), Id(3), Id(4)]
+  expect audit.solution.filling_as_printed().items == [100, 60, 40, 60, 0, 10, 30]
+}
+
+test "printed figures that don't add up give way, the later parts first" {
+  expect as_printed(table_of(tens(100), [(0, tens(30)), (0, tens(40)), (0, tens(40))]))
+    == [100, 30, 35, 35]
+}
+
+test "a clash in one branch leaves another's printed figures alone" {
+  tree = table_of(:unknown, [
+    (0, :exact(63)),
+    (0, tens(50)),
+    (1, tens(30)),
+    (1, tens(30)),
+    (2, tens(20)),
+    (2, :unknown),
+  ])
+  expect as_printed(tree) == [113, 63, 50, 30, 33, 20, 30]
+}
+
+test "a printed figure doesn't move if one that has to move can make room for it" {
+  expect as_printed(table_of(:exact(1000), [(0, hundreds(900)), (0, tens(30)), (0, tens(30))]))
+    == [1000, 940, 30, 30]
+}
+
+test "a child's whole branch comes before a later child, whenever its nodes were added" {
+  tree = table_of(:exact(63), [(0, :unknown), (0, tens(30)), (1, tens(30))])
+  expect as_printed(tree) == [63, 30, 33, 30]
+}
+
+// Returns each rounded node with its printed figure, in the order of an indented table.
+fn printed_figures(tree: Tree) -> List<(Id, Int)> {
+  var found = List<(Id, Int)>(), waiting: List<Id> = [tree.root()]
+  while waiting.pop() is some(id) {
+    if tree.entry(id) is :rounded(shown, _, _) { found.push((id, shown)) }
+    waiting.append(tree.children(id).reversed())
+  }
+
+  found
+}
+
+test "a small tree's filling is the one that a search of every filling picks" (small: SmallTree) {
+  tree = small.build()
+  var fillings = model.all_fillings(tree)
+  for (id, shown) in printed_figures(tree) {
+    keeping = fillings.filter(figures => figures[Int(id)] == shown)
+    if not keeping.is_empty() { fillings = keeping }
+  }
+
+  least = fillings.map(figures => figures[0]).min() else return
+  expect as_printed(tree) == fillings.filter(figures => figures[0] == least).max()
+}
+
+// Makes the printed figures exact one at a time, and solves the whole tree for each.
+fn filled_by_hand(tree: Tree) -> List<i128> {
+  var pinned = copy tree
+  for (id, shown) in printed_figures(tree) {
+    if pinned.solve().range(id).has(shown) { pinned.set_entry(id, :exact(shown)) }
+  }
+
+  pinned.solve().filling().items
+}
+
+test "a larger tree's filling is consistent, and is the one made by hand" (seed: u64) {
+  tree = planted.plant(seed).tree
+  expect model.agrees(tree, as_printed(tree))
+  expect as_printed(tree) == filled_by_hand(tree)
+}
+
+test "so is an audit's" (seed: u64) {
+  rest = planted.misprinted(seed).audit().solution
+  expect model.agrees(rest.tree, rest.filling_as_printed().items)
+  expect rest.filling_as_printed().items == filled_by_hand(rest.tree)
+}
+
+test "with no rounded entry, the two fillings are the same" (seed: u64) {
+  var tree = planted.plant(seed).tree
+  for (id, _) in printed_figures(tree) { tree.set_entry(id, :unknown) }
+  expect as_printed(tree) == tree.solve().filling().items
+}
