@@ -11,10 +11,16 @@ part of totals
 // shown. The other nodes are filled in as `filling` does it.
 //
 // If the printed figures can't all be kept, totals come before their parts, and earlier children
-// before later ones.
+// before later ones. Those that have to move stay as near as they then can.
 pub fn Solution.filling_as_printed(self) -> Filling {
-  Filling { items: fill(@tree, pin_printed(@tree, tour(@tree), @below)) }
+  stops = tour(@tree)
+  kept = pin_printed(@tree, stops, @below, :shown)
+  Filling { items: fill(@tree, pin_printed(@tree, stops, kept, :nearest)) }
 }
+
+// What a rounded entry may be pinned to. Pinning to the nearest figure comes second, since it could
+// take the room that a later entry needs to stay as shown.
+type Aim = shown | nearest
 
 // Lists the stops on a walk that goes from the root down to each child in turn, and back up.
 fn tour(tree: Tree) -> List<Size> {
@@ -33,13 +39,13 @@ fn tour(tree: Tree) -> List<Size> {
 
 // Narrows a plan to one figure for each rounded entry that has room for it when the tour gets
 // there.
-fn pin_printed(tree: Tree, stops: [Size], take plan: List<Range>) -> List<Range> {
+fn pin_printed(tree: Tree, stops: [Size], take plan: List<Range>, aim: Aim) -> List<Range> {
   var walk = Walk.new(tree, plan)
-  walk.pin(tree)
+  walk.pin(tree, aim)
   for stop in stops[1..] {
     if stop > walk.at {
       walk.go_down(stop)
-      walk.pin(tree)
+      walk.pin(tree, aim)
     } else {
       walk.go_up(tree)
     }
@@ -65,10 +71,11 @@ fn Walk.new(tree: Tree, take plan: List<Range>) -> Walk {
   Walk { at: 0, plan, sums, possible: plan }
 }
 
-fn Walk.pin(edit self, tree: Tree) {
+fn Walk.pin(edit self, tree: Tree, aim: Aim) {
   :rounded(shown, _, _) = tree.nodes[@at].entry else return
-  if not @possible[@at].has(shown) { return }
-  pinned = Range { low: shown, high: shown }
+  figure = @possible[@at].nearest_to(shown)
+  if aim == :shown and figure != shown { return }
+  pinned = Range { low: figure, high: figure }
   @possible[@at] = pinned
   @narrow(tree, pinned)
 }

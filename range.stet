@@ -38,6 +38,8 @@ pub fn Range.end(self, side: Side) -> i128? {
   }
 }
 
+internal fn Range.nearest_to(self, value: i128) -> i128 { max(@low, min(value, @high else value)) }
+
 // Returns the values that are in both ranges, or none if there aren't any.
 internal fn Range.intersection(self, other: Range) -> Range? {
   low = max(@low, other.low)

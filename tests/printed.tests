@@ -81,6 +81,19 @@ test "printed figures that don't add up give way, the later parts first" {
     == [100, 30, 35, 35]
 }
 
+test "a printed figure that has to move stays as near as it can" {
+  expect as_printed(table_of(tens(100), [(0, tens(30)), (0, tens(30)), (0, tens(30))]))
+    == [100, 32, 34, 34]
+  expect as_printed(table_of(tens(100), [(0, :at_most(97))])) == [97, 97]
+  expect as_printed(table_of(tens(100), [(0, :at_least(103))])) == [103, 103]
+}
+
+test "a printed figure can be moved past the largest Int" {
+  top = Int.max_value()
+  tree = table_of(:rounded(top, top, :down), [(0, :at_least(top)), (0, :rounded(7, 7, :up))])
+  expect as_printed(tree) == [i128(top) + 7, top, 7]
+}
+
 test "a clash in one branch leaves another's printed figures alone" {
   tree = table_of(:unknown, [
     (0, :exact(63)),
@@ -122,6 +135,11 @@ test "a small tree's filling is the one that a search of every filling picks" (s
     if not keeping.is_empty() { fillings = keeping }
   }
 
+  for (id, shown) in printed_figures(tree) {
+    nearest = fillings.min_by(figures => (figures[Int(id)] - shown).abs())?.get(Int(id))
+    fillings = fillings.filter(figures => figures[Int(id)] == nearest)
+  }
+
   least = fillings.map(figures => figures[0]).min() else return
   expect as_printed(tree) == fillings.filter(figures => figures[0] == least).max()
 }
@@ -131,6 +149,11 @@ fn filled_by_hand(tree: Tree) -> List<i128> {
   var pinned = copy tree
   for (id, shown) in printed_figures(tree) {
     if pinned.solve().range(id).has(shown) { pinned.set_entry(id, :exact(shown)) }
+  }
+
+  for (id, shown) in printed_figures(tree) {
+    range = pinned.solve().range(id)
+    pinned.set_entry(id, :exact(Int(i128(shown).clamp(range.low, range.high else range.low))))
   }
 
   pinned.solve().filling().items
