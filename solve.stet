@@ -106,6 +106,9 @@ fn Sum.without(self, part: Range) -> Sum {
 }
 
 fn Sum.plus(self, part: Range) -> Sum {
+  proved require @low <= total_limit, @finite_high <= total_limit, part.ends_by(total_limit)
+  proved require @unbounded <= Size.max_items()
+
   Sum {
     low: @low + part.low,
     finite_high: @finite_high + (part.high else 0),
