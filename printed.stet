@@ -14,11 +14,54 @@ part of totals
 // before later ones. Those that have to move stay as near as they then can.
 pub fn Solution.filling_as_printed(self) -> Filling {
   claim @tree.agrees(result.items)
+  claim every figures: List<i128> {
+    if @tree.agrees(figures) and @tree.keeps_printed(figures) { @tree.keeps_printed(result.items) }
+  }
+
+  // No filling keeps another printed figure without giving up one that this keeps.
+  claim every figures: List<i128> {
+    if @tree.agrees(figures) and @tree.keeps_as_much(figures, result.items) {
+      @tree.keeps_as_much(result.items, figures)
+    }
+  }
+
+  // Nor does any bring one nearer without taking another farther. Of those that tie with it, this
+  // has the least total and favors earlier children.
+  claim every figures: List<i128> {
+    if @tree.agrees(figures) and @tree.is_as_near(figures, result.items) {
+      @tree.is_as_near(result.items, figures)
+        and result[@tree.root()] <= figures[0]
+        and @tree.favors_earlier_children(result.items, figures)
+    }
+  }
 
   proof below_is_bounded(@tree, @below)
   stops = tour(@tree)
   kept = pin_printed(@tree, stops, @below, :shown)
-  Filling { items: fill(@tree, pin_printed(@tree, stops, kept, :nearest)) }
+  plan = pin_printed(@tree, stops, kept, :nearest)
+  items = fill(@tree, plan)
+  prove every figures: List<i128> {
+    if @tree.agrees(figures) and @tree.keeps_as_much(figures, items) {
+      is_in_plan(figures, kept) and @tree.keeps_as_much(items, figures)
+    }
+  } by {
+    below_holds_figures(@tree, @below, figures)
+    prove is_no_worse(@tree, figures, kept, :shown)
+  }
+
+  prove every figures: List<i128> {
+    if @tree.agrees(figures) and @tree.is_as_near(figures, items) {
+      is_in_plan(figures, plan)
+        and @tree.is_as_near(items, figures)
+        and @tree.favors_earlier_children(items, figures)
+    }
+  } by {
+    prove @tree.keeps_as_much(figures, items)
+    prove is_no_worse(@tree, figures, plan, :nearest)
+    greedy_favors_earlier(@tree, plan, items, figures)
+  }
+
+  Filling { items }
 }
 
 // What a rounded entry may be pinned to. Pinning to the nearest figure comes second, since it could
@@ -27,7 +70,7 @@ type Aim = shown | nearest
 
 // Lists the stops on a walk that goes from the root down to each child in turn, and back up.
 fn tour(tree: Tree) -> List<Size> {
-  claim is_route(tree, result, 0)
+  claim is_route(tree, result, 0) and every at in 0..tree.nodes.size { result.has(at) }
 
   var stops: List<Size> = [0], at: Size = 0
   var unvisited: List<Size> = tree.nodes.map(node => node.children.size)
@@ -36,6 +79,7 @@ fn tour(tree: Tree) -> List<Size> {
     invariant at < tree.nodes.size and is_route(tree, stops, at)
     invariant unvisited.size == tree.nodes.size
       and every other, node in tree.nodes { unvisited[other] <= node.children.size }
+    invariant has_toured(tree, stops, unvisited, at)
 
     if unvisited[at] > 0 {
       children = tree.nodes[at].children
@@ -43,23 +87,45 @@ fn tour(tree: Tree) -> List<Size> {
       unvisited[at] -= 1
       at = child
     } else {
-      at = tree.nodes[at].parent else return stops
+      at = tree.nodes[at].parent else break
     }
 
     stops.push(at)
   }
+
+  prove every other in 0..tree.nodes.size { stops.has(other) } by {
+    tour_misses_nothing(tree, stops, unvisited, other)
+  }
+
+  stops
 }
 
 // Narrows a plan to one figure for each rounded entry that has room for it when the tour gets
 // there.
 fn pin_printed(tree: Tree, stops: [Size], plan: [Range], aim: Aim) -> List<Range> {
-  proved require is_route(tree, stops, 0), is_plan(tree.nodes, plan), is_bounded(tree, plan)
-  claim is_plan(tree.nodes, result) and is_bounded(tree, result)
+  proved require is_route(tree, stops, 0), every at in 0..tree.nodes.size { stops.has(at) }
+  proved require is_plan(tree.nodes, plan), is_bounded(tree, plan)
+  claim is_plan(tree.nodes, result) and is_bounded(tree, result) and is_narrower(result, plan)
+  claim every figures: List<i128> {
+    if tree.agrees(figures)
+        and is_in_plan(figures, plan)
+        and is_no_worse(tree, figures, result, aim) {
+      is_in_plan(figures, result)
+        and every at, node in tree.nodes { is_settled(node, result[at], figures[at], aim) }
+    }
+  }
 
   var walk = Walk.new(tree, plan)
   walk.pin(tree, aim)
   for i in 1..stops.size {
-    invariant walk.is_sound(tree) and walk.at == stops[i - 1]
+    invariant walk.is_sound(tree) and walk.at == stops[i - 1] and is_narrower(walk.plan, plan)
+    invariant every figures: List<i128> {
+      if tree.agrees(figures)
+          and is_in_plan(figures, plan)
+          and is_no_worse(tree, figures, walk.plan, aim) {
+        walk.allows(tree, figures) and walk.has_settled(tree, stops[..i], figures, aim)
+      }
+    }
 
     if stops[i] > walk.at {
       walk.go_down(tree, stops[i])
@@ -86,7 +152,7 @@ type Walk {
 
 fn Walk.new(tree: Tree, plan: [Range]) -> Walk {
   proved require is_plan(tree.nodes, plan), is_bounded(tree, plan)
-  claim result.is_sound(tree) and result.at == 0
+  claim result.is_sound(tree) and result.at == 0 and result.plan == plan and result.possible == plan
 
   prove every at, node in tree.nodes { sum_fits(node.children, plan) } by {
     bounded_parts_fit(tree, plan, at)
@@ -99,7 +165,12 @@ fn Walk.new(tree: Tree, plan: [Range]) -> Walk {
 
 fn Walk.pin(edit self, tree: Tree, aim: Aim) {
   proved require @is_sound(tree), @can_share(tree, @possible[@at])
-  claim @is_sound(tree) and @at == old @at
+  claim @is_sound(tree) and @at == old @at and is_narrower(@plan, old @plan)
+  claim every figures: List<i128> {
+    if (old self).allows(tree, figures) and is_no_worse(tree, figures, @plan, aim) {
+      @allows(tree, figures) and is_settled(tree.nodes[@at], @plan[@at], figures[@at], aim)
+    }
+  }
 
   :rounded(shown, _, _) = tree.nodes[@at].entry else return
   figure = @possible[@at].nearest_to(shown)
@@ -112,6 +183,13 @@ fn Walk.pin(edit self, tree: Tree, aim: Aim) {
 fn Walk.go_down(edit self, tree: Tree, child: Size) {
   proved require @is_sound(tree), child < tree.nodes.size, tree.nodes[child].parent == @at
   claim @is_sound(tree) and @at == child and @can_share(tree, @possible[child])
+  claim @plan == old @plan
+  claim every figures: List<i128> {
+    if tree.agrees(figures) and (old self).allows(tree, figures) { @allows(tree, figures) }
+  } by {
+    total_is_in_sum(all_but(tree.nodes[old @at].children, child), @plan, figures)
+    split_figures(tree.nodes[old @at].children, child, figures)
+  }
 
   proof split_ranges(tree.nodes[@at].children, child, @plan)
   proof sum_is_a_range(all_but(tree.nodes[@at].children, child), @plan)
@@ -124,7 +202,10 @@ fn Walk.go_down(edit self, tree: Tree, child: Size) {
 
 fn Walk.go_up(edit self, tree: Tree) {
   proved require @is_sound(tree), @at > 0
-  claim @is_sound(tree) and tree.nodes[old @at].parent == @at
+  claim @is_sound(tree) and tree.nodes[old @at].parent == @at and is_narrower(@plan, old @plan)
+  claim every figures: List<i128> {
+    if tree.agrees(figures) and (old self).allows(tree, figures) { @allows(tree, figures) }
+  }
 
   @pass_up(tree)
   parent = tree.nodes[@at].parent else panic("a tour doesn't go above the root")
@@ -137,6 +218,12 @@ fn Walk.go_up(edit self, tree: Tree) {
 fn Walk.pass_up(edit self, tree: Tree) {
   proved require @is_sound(tree)
   claim @is_sound(tree) and @at == old @at and @can_share(tree, @plan[@at])
+  claim is_narrower(@plan, old @plan)
+  claim every figures: List<i128> {
+    if tree.agrees(figures) and (old self).allows(tree, figures) { @allows(tree, figures) }
+  } by {
+    total_is_in_sum(tree.nodes[@at].children, old @plan, figures)
+  }
 
   if tree.nodes[@at].children.is_empty() { return }
   proof sum_is_a_range(tree.nodes[@at].children, @plan)
@@ -149,6 +236,10 @@ fn Walk.narrow(edit self, tree: Tree, limit: Range) {
   proved require @is_sound(tree), overlap(limit, @possible[@at]), @can_share(tree, limit)
   proved require limit.ends_by(entry_limit * branch_size(tree, @at))
   claim @is_sound(tree) and @at == old @at and @can_share(tree, @plan[@at])
+  claim is_narrower(@plan, old @plan) and is_within(@plan[@at], limit)
+  claim every figures: List<i128> {
+    if (old self).allows(tree, figures) and limit.has(figures[@at]) { @allows(tree, figures) }
+  }
 
   spec before = self
   @possible[@at] = @possible[@at].intersection(limit) else panic("every pin had room")
@@ -165,3 +256,32 @@ fn Walk.narrow(edit self, tree: Tree, limit: Range) {
     one_part_changes(tree, before.plan, @plan, @at, other)
   }
 }
+
+// The claims above are written in terms of these definitions, which are never compiled.
+
+// Whether each rounded entry has the figure that was shown.
+pub spec fn Tree.keeps_printed(self, figures: [i128]) -> Bool {
+  every at, node in @nodes {
+    if node.entry is :rounded(shown, _, _) { figure_at(figures, at) == shown }
+  }
+}
+
+// Whether `figures` keeps each printed figure that `other` does.
+pub spec fn Tree.keeps_as_much(self, figures: [i128], other: [i128]) -> Bool {
+  every at, node in @nodes {
+    if node.entry is :rounded(shown, _, _) and figure_at(other, at) == shown {
+      figure_at(figures, at) == shown
+    }
+  }
+}
+
+// Whether `figures` is at least as near to each printed figure as `other` is.
+pub spec fn Tree.is_as_near(self, figures: [i128], other: [i128]) -> Bool {
+  every at, node in @nodes {
+    if node.entry is :rounded(shown, _, _) {
+      distance(figure_at(figures, at), shown) <= distance(figure_at(other, at), shown)
+    }
+  }
+}
+
+spec fn distance(a: Int, b: Int) -> Int { max(a - b, b - a) }

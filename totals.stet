@@ -16,7 +16,7 @@ part proofs/audits
 part proofs/trials
 part proofs/corrections
 part proofs/mending, proofs/misprints
-part proofs/walks
+part proofs/walks, proofs/pins
 
 pub type Entry = entry.Entry
 pub type InvalidEntry = entry.InvalidEntry

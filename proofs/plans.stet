@@ -25,6 +25,19 @@ spec fn is_plan_except(nodes: [Node], plan: [Range], unfinished: Size?) -> Bool 
 
 spec fn is_plan(nodes: [Node], plan: [Range]) -> Bool { is_plan_except(nodes, plan, none) }
 
+spec fn is_in_plan(figures: [i128], plan: [Range]) -> Bool {
+  figures.size == plan.size and every at in 0..plan.size { plan[at].has(figures[at]) }
+}
+
+proof fn below_holds_figures(tree: Tree, below: [Range], figures: [i128]) {
+  require is_passed_up_from(tree.nodes, below, 0), tree.agrees(figures)
+  claim is_in_plan(figures, below)
+
+  prove every at in 0..tree.nodes.size { below[at].has(figures[at]) } by {
+    below_holds_figure(tree, below, figures, at)
+  }
+}
+
 // Narrowing one node's range can only spoil the plan for its parent.
 proof fn narrow_plan(tree: Tree, before: [Range], after: [Range], at: Size) {
   require at < tree.nodes.size, is_plan_except(tree.nodes, before, at), after.size == before.size
@@ -76,14 +89,10 @@ proof fn total_is_larger(parts: [Size], a: [i128], b: [i128], position: Size) {
 }
 
 // If a child has room for more, the later ones are at their least, and have nothing to give it.
-proof fn greedy_favors_earlier(tree: Tree, below: [Range], chosen: [i128], other: [i128]) {
-  require is_passed_up_from(tree.nodes, below, 0), tree.agrees(chosen), tree.agrees(other)
-  require every node in tree.nodes { is_greedy(node.children, below, chosen) }
+proof fn greedy_favors_earlier(tree: Tree, plan: [Range], chosen: [i128], other: [i128]) {
+  require is_in_plan(other, plan), tree.agrees(chosen), tree.agrees(other)
+  require every node in tree.nodes { is_greedy(node.children, plan, chosen) }
   claim tree.favors_earlier_children(chosen, other)
-
-  prove every at in 0..tree.nodes.size { below[at].has(other[at]) } by {
-    below_holds_figure(tree, below, other, at)
-  }
 
   prove every at, node in tree.nodes {
     every position, child in node.children {
