@@ -18,6 +18,8 @@ pub fn Solution.filling_as_printed(self) -> Filling {
     if @tree.agrees(figures) and @tree.keeps_printed(figures) { @tree.keeps_printed(result.items) }
   }
 
+  claim if not @tree.has_rounded_entry() { result.items == @filling().items }
+
   // No filling keeps another printed figure without giving up one that this keeps.
   claim every figures: List<i128> {
     if @tree.agrees(figures) and @tree.keeps_as_much(figures, result.items) {
@@ -106,6 +108,7 @@ fn pin_printed(tree: Tree, stops: [Size], plan: [Range], aim: Aim) -> List<Range
   proved require is_route(tree, stops, 0), every at in 0..tree.nodes.size { stops.has(at) }
   proved require is_plan(tree.nodes, plan), is_bounded(tree, plan)
   claim is_plan(tree.nodes, result) and is_bounded(tree, result) and is_narrower(result, plan)
+  claim if not tree.has_rounded_entry() { result == plan }
   claim every figures: List<i128> {
     if tree.agrees(figures)
         and is_in_plan(figures, plan)
@@ -119,6 +122,7 @@ fn pin_printed(tree: Tree, stops: [Size], plan: [Range], aim: Aim) -> List<Range
   walk.pin(tree, aim)
   for i in 1..stops.size {
     invariant walk.is_sound(tree) and walk.at == stops[i - 1] and is_narrower(walk.plan, plan)
+    invariant if not tree.has_rounded_entry() { walk.plan == plan }
     invariant every figures: List<i128> {
       if tree.agrees(figures)
           and is_in_plan(figures, plan)
@@ -166,6 +170,7 @@ fn Walk.new(tree: Tree, plan: [Range]) -> Walk {
 fn Walk.pin(edit self, tree: Tree, aim: Aim) {
   proved require @is_sound(tree), @can_share(tree, @possible[@at])
   claim @is_sound(tree) and @at == old @at and is_narrower(@plan, old @plan)
+  claim if not tree.has_rounded_entry() { @plan == old @plan }
   claim every figures: List<i128> {
     if (old self).allows(tree, figures) and is_no_worse(tree, figures, @plan, aim) {
       @allows(tree, figures) and is_settled(tree.nodes[@at], @plan[@at], figures[@at], aim)
@@ -203,6 +208,7 @@ fn Walk.go_down(edit self, tree: Tree, child: Size) {
 fn Walk.go_up(edit self, tree: Tree) {
   proved require @is_sound(tree), @at > 0
   claim @is_sound(tree) and tree.nodes[old @at].parent == @at and is_narrower(@plan, old @plan)
+  claim if is_plan(tree.nodes, old @plan) { @plan == old @plan }
   claim every figures: List<i128> {
     if tree.agrees(figures) and (old self).allows(tree, figures) { @allows(tree, figures) }
   }
@@ -218,7 +224,7 @@ fn Walk.go_up(edit self, tree: Tree) {
 fn Walk.pass_up(edit self, tree: Tree) {
   proved require @is_sound(tree)
   claim @is_sound(tree) and @at == old @at and @can_share(tree, @plan[@at])
-  claim is_narrower(@plan, old @plan)
+  claim is_narrower(@plan, old @plan) and if is_plan(tree.nodes, old @plan) { @plan == old @plan }
   claim every figures: List<i128> {
     if tree.agrees(figures) and (old self).allows(tree, figures) { @allows(tree, figures) }
   } by {
@@ -237,6 +243,7 @@ fn Walk.narrow(edit self, tree: Tree, limit: Range) {
   proved require limit.ends_by(entry_limit * branch_size(tree, @at))
   claim @is_sound(tree) and @at == old @at and @can_share(tree, @plan[@at])
   claim is_narrower(@plan, old @plan) and is_within(@plan[@at], limit)
+  claim if is_within((old @plan)[@at], limit) { @plan == old @plan }
   claim every figures: List<i128> {
     if (old self).allows(tree, figures) and limit.has(figures[@at]) { @allows(tree, figures) }
   }
@@ -258,6 +265,10 @@ fn Walk.narrow(edit self, tree: Tree, limit: Range) {
 }
 
 // The claims above are written in terms of these definitions, which are never compiled.
+
+pub spec fn Tree.has_rounded_entry(self) -> Bool {
+  any node in @nodes { node.entry is :rounded(..) }
+}
 
 // Whether each rounded entry has the figure that was shown.
 pub spec fn Tree.keeps_printed(self, figures: [i128]) -> Bool {
