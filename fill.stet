@@ -18,7 +18,6 @@ pub fn Solution.filling(self) -> Filling {
   claim every figures: List<i128> {
     if @tree.agrees(figures) { @tree.favors_earlier_children(result.items, figures) }
   } by {
-    below_holds_figures(@tree, @below, figures)
     greedy_favors_earlier(@tree, @below, result.items, figures)
   }
 

@@ -42,13 +42,13 @@ pub fn Solution.filling_as_printed(self) -> Filling {
   kept = pin_printed(@tree, stops, @below, :shown)
   plan = pin_printed(@tree, stops, kept, :nearest)
   items = fill(@tree, plan)
+
   prove every figures: List<i128> {
     if @tree.agrees(figures) and @tree.keeps_as_much(figures, items) {
       is_in_plan(figures, kept) and @tree.keeps_as_much(items, figures)
     }
   } by {
     below_holds_figures(@tree, @below, figures)
-    prove is_no_worse(@tree, figures, kept, :shown)
   }
 
   prove every figures: List<i128> {
@@ -58,6 +58,7 @@ pub fn Solution.filling_as_printed(self) -> Filling {
         and @tree.favors_earlier_children(items, figures)
     }
   } by {
+    // They keep whatever this does, so the first walk didn't rule them out either.
     prove @tree.keeps_as_much(figures, items)
     prove is_no_worse(@tree, figures, plan, :nearest)
     greedy_favors_earlier(@tree, plan, items, figures)
@@ -122,7 +123,6 @@ fn pin_printed(tree: Tree, stops: [Size], plan: [Range], aim: Aim) -> List<Range
   walk.pin(tree, aim)
   for i in 1..stops.size {
     invariant walk.is_sound(tree) and walk.at == stops[i - 1] and is_narrower(walk.plan, plan)
-    invariant if not tree.has_rounded_entry() { walk.plan == plan }
     invariant every figures: List<i128> {
       if tree.agrees(figures)
           and is_in_plan(figures, plan)
@@ -162,7 +162,6 @@ fn Walk.new(tree: Tree, plan: [Range]) -> Walk {
     bounded_parts_fit(tree, plan, at)
   }
 
-  proof sum_is_a_range(tree.nodes[0].children, plan)
   sums = tree.nodes.map(node => sum_of(node.children, plan))
   Walk { at: 0, plan, sums, possible: plan }
 }
@@ -181,7 +180,6 @@ fn Walk.pin(edit self, tree: Tree, aim: Aim) {
   figure = @possible[@at].nearest_to(shown)
   if aim == :shown and figure != shown { return }
   proof rounded_is_limited(tree.nodes[@at], figure)
-  proof children_are_smaller(tree, @at)
   @narrow(tree, Range { low: figure, high: figure })
 }
 
@@ -198,7 +196,6 @@ fn Walk.go_down(edit self, tree: Tree, child: Size) {
 
   proof split_ranges(tree.nodes[@at].children, child, @plan)
   proof sum_is_a_range(all_but(tree.nodes[@at].children, child), @plan)
-  proof sum_is_a_range(tree.nodes[child].children, @plan)
   siblings = @sums[@at].without(@plan[child]).range()
   left = @possible[@at].minus(siblings) else panic("a parent has room for its children")
   @possible[child] = @plan[child].intersection(left) else panic("a child fits its parent")
@@ -216,7 +213,6 @@ fn Walk.go_up(edit self, tree: Tree) {
   @pass_up(tree)
   parent = tree.nodes[@at].parent else panic("a tour doesn't go above the root")
   proof split_ranges(tree.nodes[parent].children, @at, @plan)
-  proof sum_is_a_range(all_but(tree.nodes[parent].children, @at), @plan)
   @at = parent
 }
 
@@ -232,7 +228,6 @@ fn Walk.pass_up(edit self, tree: Tree) {
   }
 
   if tree.nodes[@at].children.is_empty() { return }
-  proof sum_is_a_range(tree.nodes[@at].children, @plan)
   proof bounded_parts_fit(tree, @plan, @at)
   @narrow(tree, @sums[@at].range())
 }

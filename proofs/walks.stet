@@ -69,8 +69,6 @@ proof fn one_part_changes(tree: Tree, before: [Range], after: [Range], at: Size,
     split_ranges(parts, at, before)
     split_ranges(parts, at, after)
     same_ranges(all_but(parts, at), before, after)
-  } else {
-    same_ranges(parts, before, after)
   }
 }
 
