@@ -50,6 +50,31 @@ child for the rest.
 A negative figure, bounds in the wrong order, a unit under 1, or a rounded figure that isn't a
 multiple of its unit fails with `InvalidEntry`, and leaves the tree as it was.
 
+## The two fillings
+Both give every node a figure, so that the figures add up and agree with every entry. Neither is an
+estimate, and neither narrows a range or makes a value known.
+
+- **`filling()` shows that the entries can all hold,** with the smallest grand total that they
+  allow. It treats a rounded entry as just a range, so the town above comes back as 1150.
+- **`filling_as_printed()` is for publishing.** A rounded entry gets the figure that was shown, so
+  the town stays 1200, and South is 500. The grand total is as small as it can then be. A bounded
+  entry has no printed figure, and nor does one that an audit set aside.
+
+In both, earlier children get as much as they can take.
+
+**Printed figures don't always add up, and then some of them have to move.** With everything rounded
+to 10, a total of 100 can have parts of 30, 30 and 30, and `filling_as_printed` gives 100, 32, 34
+and 34. It keeps each figure that it still can, taking totals before their parts and earlier
+children before later ones, and puts the others as near as they can be. Each still rounds to what
+was printed. To find those that moved:
+
+```stet
+filling = solution.filling_as_printed()
+moved = solution.tree.ids().filter(id => {
+  solution.tree.entry(id) is :rounded(shown, _, _) and filling[id] != shown
+})
+```
+
 ## Auditing a table that has misprints
 One misprint makes `solve` fail for the whole tree. `audit` never fails. It sets aside every entry
 of the contradiction that `solve` would report, by treating them as unknown, and repeats until the
@@ -109,6 +134,7 @@ blanks.
 | `solution.known(id)` | Returns the value if the range holds one number, and otherwise none |
 | `solution.explain(id, side)` | Returns an `Explanation` of the `:low` or `:high` end: the entries' bounds that are `added` and `subtracted` to get it |
 | `solution.filling()` | Returns a figure for every node, as `filling[id]`. It's consistent, but it isn't an estimate |
+| `solution.filling_as_printed()` | Returns a filling for publishing, which keeps the printed figures where it can |
 | `solution.filling_at(id, side)` | Returns a filling in which the node is at that end of its range |
 | `contradiction.nodes()` | Lists the entries that conflict. Its `total` and `parts` have their bounds |
 | `tree.audit()` | Returns an `Audit`, which prints as a report |
@@ -138,6 +164,11 @@ entry. These hold for every tree.
 - A value is known exactly when its range holds one number, and every consistent filling has it.
 - `filling` is consistent, and no consistent filling has a smaller grand total. Nor does any give a
   child more, except by raising its parent or giving less to an earlier child.
+- `filling_as_printed` is consistent, and keeps all of the printed figures if any consistent filling
+  does. No consistent filling keeps another without giving up one that it keeps, or brings one
+  nearer without taking another farther. It may not keep the most that could be kept.
+- Of the consistent fillings with its figures for the rounded entries, it has the smallest grand
+  total and favors earlier children, as `filling` does. With no rounded entry, the two are the same.
 
 **Contradictions and explanations**
 - No figures that add up agree with all of the entries in a contradiction, so a tree that has a
@@ -187,10 +218,12 @@ That takes two things of the caller, which are checked at run time and panic if 
   that its suspects are listed once each, in order.
 - The text of messages and of an audit's report, including the names, figures and sum that they
   print.
+- Which printed figures `filling_as_printed` moves, when it has a choice. NOTES.md has that rule.
 - Which figures `filling_at` gives the other nodes, where there's a choice.
 - That trees of a million nodes, with the largest figures, can be solved and explained, and that
-  trees of that size can be audited. No bound on time or memory is proved.
+  trees of that size can be audited, and filled in as printed. No bound on time or memory is
+  proved.
 
 The tests also compare the ranges, fillings and contradictions of small trees with a search of every
-filling, and the rounding rules with those of Stet's standard library. They compare audits with a
-slow one that solves the whole tree at every step.
+filling, and the rounding rules with those of Stet's standard library. They compare audits, and
+fillings as printed, with slow ones that solve the whole tree at every step.
