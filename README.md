@@ -154,21 +154,22 @@ the entries that they cite.
 
 ## What's proved
 A *consistent filling* gives every node a figure, so that the figures add up and agree with every
-entry. These hold for every tree.
+entry. These hold for every tree. Where a range or a correction has no upper end, its figures are
+proved to occur at least as far as 2^126. Far above that, a total might not fit in an `i128`.
 
 **Ranges and fillings**
 - A range holds the node's figure in every consistent filling.
 - Ranges are tight. `filling_at` gives a consistent filling at each finite end, and the values in
-  between occur too. For a range with no upper end, that's proved up to 2^127 - 2^96 - 1, past which
-  a total might not fit in an `i128`.
+  between occur too.
 - A value is known exactly when its range holds one number, and every consistent filling has it.
 - `filling` is consistent, and no consistent filling has a smaller grand total. Nor does any give a
   child more, except by raising its parent or giving less to an earlier child.
 - `filling_as_printed` is consistent, and keeps all of the printed figures if any consistent filling
-  does. No consistent filling keeps another without giving up one that it keeps, or brings one
-  nearer without taking another farther. It may not keep the most that could be kept.
-- Of the consistent fillings with its figures for the rounded entries, it has the smallest grand
-  total and favors earlier children, as `filling` does. With no rounded entry, the two are the same.
+  does. A figure that it moves can't be put back without moving one that it kept, or brought nearer
+  to what was printed without taking another farther. It may still move many figures where moving
+  one would do.
+- Once the rounded entries have their figures, it makes the grand total as small as it can be and
+  favors earlier children, as `filling` does. With no rounded entry, the two are the same.
 
 **Contradictions and explanations**
 - No figures that add up agree with all of the entries in a contradiction, so a tree that has a
@@ -184,32 +185,34 @@ entry. These hold for every tree.
 - An explanation never cites an unknown entry.
 
 **Audits**
-- An audit lists no contradiction exactly when the tree has a consistent filling.
+- An audit lists at least one contradiction if the tree can't be filled in, and none if it can. It
+  may not list them all, since setting one aside hides any other that shares an entry with it.
 - Each contradiction listed can't hold in the tree as it was given, and needs each of its entries.
   No two share an entry, and they're in the order that their totals were added.
 - `set_aside` lists just their entries, in order. The solution is for the same tree with just those
-  made unknown, so all of the above holds for it, and it never cites one of them.
+  made unknown, and it never cites one of them. The rules above hold for that tree, so its ranges
+  and fillings needn't agree with an entry that was set aside, even a correct one.
 - An entry of a contradiction is a suspect exactly when the contradiction's other entries can hold
   along with every entry that wasn't set aside. Its correction holds exactly the figures that its
-  node can then have. For a correction with no upper end, that its figures occur is proved up to
-  2^126.
+  node can then have.
 - If withdrawing one entry would let a contradictory tree be filled in, the audit lists one
   contradiction, that entry is a suspect, and no range for the rest leaves out a figure that the
   tree could then have.
 
 **Entries and edits**
-- An entry allows just the values that its definition in entry.stet does, and is refused only if
-  it's invalid. The reason given is true of it, and no two reasons have the same message.
+- An entry allows just the values described under "Entries", and is refused just for the reasons
+  listed there. The reason given is true of it, and no two reasons have the same message.
 - `new` and `add` keep the name and entry that they're given, and `children` lists just the nodes
   that were added to that one. `add` and `set_entry` change no other name, entry or parent, and a
   call that fails changes nothing.
 
 **Every call**
-- No call loops forever, overflows or panics, short of running out of memory.
+- No call loops forever or overflows.
+- A call panics only if you give it an `Id` that isn't in the tree, as `filling[id]` also does, or
+  `add` to a tree that already has `max_size` nodes. A program that says `must not panic` has to
+  prove that it does neither.
 
-That takes two things of the caller, which are checked at run time and panic if they're false: an
-`Id` has to be in the tree, as it does for `filling[id]`, and `add` needs a tree with fewer than
-`max_size` nodes. A program that says `must not panic` has to prove them.
+A call can still run out of memory, as an audit of many stacked contradictions has (see REVIEWS.md).
 
 ## What's only tested
 - Which contradiction is reported when there are several, and which parts it blames when it has a
