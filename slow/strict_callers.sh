@@ -40,4 +40,27 @@ for call in "solve()" "audit()" "solve().filling_as_printed()"; do
   _ = tree.$call"
 done
 
+# This makes every call, and prints everything that can be printed.
+every_call='  var tree = Tree.new("Town", :rounded(1200, 100, :half_up))
+  root = tree.root()
+  north = tree.add(root, "North", :exact(700))
+  tree.set_entry(north, :at_least(600)) catch invalid { Console.print("{invalid}") }
+  Console.print("{tree.name(north)} {tree.entry(north)} {tree.entry(north).range()}")
+  Console.print("{tree.ids().size} {tree.children(root).size} {tree.parent(north) == root}")
+
+  audit = tree.audit()
+  Console.print("{audit} {audit.set_aside.size} {audit.solution.range(north)}")
+
+  solution = tree.solve() catch contradiction {
+    Console.print("{contradiction} {contradiction.nodes().size}")
+    return
+  }
+
+  range = solution.range(north)
+  Console.print("{range} {range.has(700)} {range.end(:high) == solution.known(north)}")
+  Console.print("{solution.filling()[north]} {solution.filling_as_printed()[north]}")
+  if solution.filling_at(north, :high) is some(filling) { Console.print("{filling[north]}") }
+  if solution.explain(north, :high) is some(why) { Console.print("{why} {why.bound.side.opposite()}") }'
+check "every call" "$every_call"
+
 [ "$failures" -eq 0 ]
