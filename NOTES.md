@@ -16,7 +16,8 @@
 5. The entries in a contradiction really can't all hold, though the rest could without any one. A
    tree that can be filled in is never refused.
 6. The entries that explain a bound are enough to force it, and each is needed.
-7. No call panics, if its ids are in the tree and there's room for what it adds.
+7. No call panics, if its ids are in the tree and there's room for what it adds. A program that
+   proves that much can be released with `must not panic`, and any can with `must terminate`.
 8. `filling` makes the grand total as small as it can be, and gives earlier children as much as they
    can take.
 9. A bound that a node's own entry gives is explained by that entry alone. A lower bound of 0 cites

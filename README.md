@@ -223,6 +223,9 @@ A call can still run out of memory, as an audit of many stacked contradictions h
   print.
 - Which printed figures `filling_as_printed` moves, when it has a choice. NOTES.md has that rule.
 - Which figures `filling_at` gives the other nodes, where there's a choice.
+- That a program that says `must not panic` or `must terminate` can make every call and be released.
+  Its first release takes a minute or so, since it proves the package's code again.
+  slow/strict_callers.sh tries that, and `stet test` doesn't run it.
 - That trees of a million nodes, with the largest figures, can be solved and explained, and that
   trees of that size can be audited, and filled in as printed. No bound on time or memory is
   proved.

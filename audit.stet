@@ -70,6 +70,10 @@ pub fn Tree.audit(self) -> Audit {
   (contradictions, below) = withdraw_contradictions(edit rest)
   set_aside = @ids().filter(id => rest.entry(id) != @entry(id))
   solution = solution_from(rest, below)
+  prove every one in contradictions { one.is_within(solution.tree) } by {
+    is_within_same_shape(solution.tree, self, one)
+  }
+
   findings = findings_for(self, solution, contradictions)
   Audit { findings, set_aside, solution }
 }

@@ -42,7 +42,8 @@ const pin_limit = i128.max_value() - total_limit
 
 // Narrows `below` to one value for the node, and to one that suits it for each node above it.
 fn Solution.pinned(self, node: Size, value: i128) -> List<Range> {
-  proved require node < @ranges.size, @ranges[node].has(value), value <= pin_limit
+  proved require node < @ranges.size, value <= pin_limit
+  proved require @ranges[node].low <= value <= (@ranges[node].high else value)
   claim is_plan(@tree.nodes, result) and result[node].low == value and result[node].high == value
   claim every later in node + 1..result.size { result[later] == @below[later] }
 

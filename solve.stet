@@ -87,7 +87,11 @@ fn sum_of(parts: [Size], ranges: [Range]) -> Sum {
   claim result.is_of(parts, ranges)
 
   var sum = Sum {}
-  for part in parts {
+  for done, part in parts {
+    // Without these two steps, a caller's release may not find why the sums fit.
+    invariant sum.is_of(parts[..done], ranges)
+
+    proof first_parts_fit(parts, ranges, done)  // No sum so far is more than the whole.
     sum.low += ranges[part].low
     if ranges[part].high is some(high) { sum.finite_high += high } else { sum.unbounded += 1 }
   }
@@ -107,7 +111,7 @@ fn Sum.without(self, part: Range) -> Sum {
 
 fn Sum.plus(self, part: Range) -> Sum {
   proved require @low <= total_limit, @finite_high <= total_limit, part.ends_by(total_limit)
-  proved require @unbounded <= Size.max_items()
+  proved require @unbounded <= 1 << 48
 
   Sum {
     low: @low + part.low,

@@ -2,6 +2,9 @@
 
 pub module
 
+// A program that has one of these lines proves our code again, without proofs/found/. It can't rely
+// on a `proved require` that calls an ordinary function, even through a spec function. The proofs
+// here pass either way, so run slow/strict_callers.sh after changing one.
 must terminate
 must not panic
 

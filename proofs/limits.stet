@@ -56,3 +56,10 @@ proof fn range_fits(solution: Solution, at: Size) {
   below_fits(solution.tree, solution.below, at)
   if solution.tree.nodes[at].parent is some(parent) { range_fits(solution, parent) }
 }
+
+proof fn first_parts_fit(parts: [Size], ranges: [Range], done: Size) {
+  require sum_fits(parts, ranges), done < parts.size
+  claim 0 <= lows(parts[..done], ranges) <= total_limit - low_at(ranges, parts[done])
+  claim 0 <= highs(parts[..done], ranges) <= total_limit - high_at(ranges, parts[done])
+  claim 0 <= unbounded(parts[..done], ranges) <= done
+}

@@ -60,7 +60,12 @@ proof fn each_is_needed(tree: Tree, total: Bound, parts: [Bound]) {
   stated_values_fit(tree, [total], total.side)
 
   // Without the total, every part can be at its bound.
-  prove tree.can_all_hold(parts) by { witness_fits(tree, parts, top) }
+  prove tree.can_all_hold(parts) by {
+    // Without all three steps, a caller's release may not find this proof.
+    stated_values_fit(tree, parts, total.side.opposite())
+    witness_fits(tree, parts, top)
+    all_can_hold(tree, parts, witness(tree, parts))
+  }
 
   // Without a part, that part can be whatever brings the total to its bound.
   prove every one in 0..parts.size { tree.can_all_hold([total] + parts.without(one)) } by {
