@@ -143,6 +143,9 @@ blanks.
 | `audit.set_aside` | Lists the ids of the entries set aside, in the order that their nodes were added |
 | `audit.solution` | Is the `Solution` for the rest, with the same ids |
 
+Contradictions, explanations and reports print each line break in a name (LF, CR or CR LF) as one
+space. A name that you read back is as you gave it.
+
 `explain` and `filling_at` return none only for the high end of a range that has no limit. Entries
 are `Int`s and results are `i128`s, so that totals don't overflow. An `Id` belongs to the tree that
 returned it. In another tree it names some other node, or panics.

@@ -7,8 +7,14 @@ pub data Bound { node: Id, name: Text, side: Side, value: i128 }
 
 Bound is Shown {
   fn text(self) -> Text {
-    "{@name} is {if @side == :low { "at least" } else { "at most" }} {@value}"
+    "{on_one_line(@name)} is {if @side == :low { "at least" } else { "at most" }} {@value}"
   }
+}
+
+// Returns a name as it's printed in a message, with a space for each line break.
+fn on_one_line(name: Str) -> Text {
+  if not name.has('\n') and not name.has('\r') { return name }
+  name.replace("\r\n", " ").replace("\r", " ").replace("\n", " ")
 }
 
 // Each bound in the two lists is what one node's entry says. `bound.value` is the sum of `added`

@@ -11,7 +11,9 @@ part of totals
 pub data Suspect { node: Id, name: Text, correction: Range }
 
 Suspect is Shown {
-  fn text(self) -> Text { "{@name} may be wrong, and would have to be {@correction}" }
+  fn text(self) -> Text {
+    "{on_one_line(@name)} may be wrong, and would have to be {@correction}"
+  }
 }
 
 // Gives each contradiction its suspects. `rest` is the solution with all of them set aside.
