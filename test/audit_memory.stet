@@ -39,7 +39,20 @@ fn chain_over_many_leaves() {
   check_audit("a chain over many leaves", tree, 1000, 2000)
 }
 
+// The peak never falls, so this has to come before the larger trees.
+fn drawn_trees() {
+  size = 2000
+  limit = peak_memory() + 4000 * size
+  for seed in 0..200 {
+    _ = stacks.draw(u64(seed), size).audit()
+    check(peak_memory() <= limit, "the memory for drawn tree {seed}, which is {peak_memory()}")
+  }
+
+  Console.print("drawn trees: a peak of {peak_memory() / 1_000_000} MB")
+}
+
 fn main() {
+  drawn_trees()
   unit_changes_halfway()
   chain_over_many_leaves()
 }
