@@ -23,7 +23,8 @@
 9. A bound that a node's own entry gives is explained by that entry alone. A lower bound of 0 cites
    nothing.
 10. An edit changes only what it's asked to, and one that's refused changes nothing.
-11. An audit never fails and doesn't change the tree, and later edits don't change the audit.
+11. An audit never fails and doesn't change the tree, and later edits don't change the audit. Its
+    memory is in proportion to the tree's size.
 12. If withdrawing one entry would let a contradictory tree be filled in, the audit names that entry
     as a suspect, and no range for the rest leaves out a figure that the tree could then have.
 13. Every contradiction in an audit really can't hold in the tree as it was given, and needs each of

@@ -215,7 +215,7 @@ proved to occur at least as far as 2^126. Far above that, a total might not fit 
   `add` to a tree that already has `max_size` nodes. A program that says `must not panic` has to
   prove that it does neither.
 
-A call can still run out of memory, as an audit of many stacked contradictions has (see REVIEWS.md).
+A call can still run out of memory, if the tree is too large for the machine.
 
 ## What's only tested
 - Which contradiction is reported when there are several, and which parts it blames when it has a
@@ -229,6 +229,7 @@ A call can still run out of memory, as an audit of many stacked contradictions h
 - That a program that says `must not panic` or `must terminate` can make every call and be released.
   Its first release takes a minute or so, since it proves the package's code again.
   slow/strict_callers.sh tries that, and `stet test` doesn't run it.
+- That an audit's memory is in proportion to the tree's size, however many contradictions it has.
 - That trees of a million nodes, with the largest figures, can be solved and explained, and that
   trees of that size can be audited, and filled in as printed. No bound on time or memory is
   proved.

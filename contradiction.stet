@@ -75,6 +75,7 @@ fn fewest_exceeding(take bounds: List<Bound>, limit: i128) -> List<Bound> {
   }
 
   bounds.truncate(needed)
+  bounds.shrink_to_fit()  // An audit keeps this list, which had room for every part.
   bounds.sort_by(bound => bound.node)
   bounds
 }

@@ -45,7 +45,14 @@ fn Column.entry(self, row: Int, rows: Int, edit rng: random.Rng) -> Entry {
 }
 
 // Adds `rows` nodes under `top`, with up to `fan_out` children each. Only the leaves have entries.
-fn add_branch(edit tree: Tree, top: Id, rows: Int, fan_out: Int, leaves: Column, edit rng: random.Rng) {
+fn add_branch(
+  edit tree: Tree,
+  top: Id,
+  rows: Int,
+  fan_out: Int,
+  leaves: Column,
+  edit rng: random.Rng,
+) {
   first = tree.size()
   for row in 0..rows {
     is_leaf = (row + 1) * fan_out >= rows
@@ -57,9 +64,9 @@ fn add_branch(edit tree: Tree, top: Id, rows: Int, fan_out: Int, leaves: Column,
   }
 }
 
-// Returns a tree of `size` nodes. It's a chain of totals, which may have other parts on either side,
-// and may end in a deep, balanced or wide branch. Its columns take no notice of each other, so it
-// usually has many contradictions. A seed gives the same kind of tree at every size.
+// Returns a tree of `size` nodes. It's a chain of totals, which may have other parts on either
+// side, and may end in a deep, balanced or wide branch. Its columns take no notice of each other,
+// so it usually has many contradictions. A seed gives the same kind of tree at every size.
 pub fn draw(seed: u64, size: Int) -> Tree {
   var rng = random.new(seed)
   totals = Column.draw(edit rng)
@@ -71,9 +78,15 @@ pub fn draw(seed: u64, size: Int) -> Tree {
 
   var tree = Tree.new("Total", totals.entry(0, rows, edit rng)), total = tree.root()
   for row in 1..rows {
-    for column in before { _ = tree.add(total, "Part", column.entry(row, rows, edit rng)) }
+    for column in before {
+      _ = tree.add(total, "Part", column.entry(row, rows, edit rng))
+    }
+
     next = tree.add(total, "Total", totals.entry(row, rows, edit rng))
-    for column in after { _ = tree.add(total, "Part", column.entry(row, rows, edit rng)) }
+    for column in after {
+      _ = tree.add(total, "Part", column.entry(row, rows, edit rng))
+    }
+
     total = next
   }
 
