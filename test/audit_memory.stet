@@ -1,13 +1,7 @@
 // Checks the peak memory of audits that have many contradictions stacked over one branch.
 import totals { Tree }
 import unix { Process }
-import ./stacks
-
-data Mismatch { what: Text }
-
-fn check(holds: Bool, what: Str) {
-  if not holds { fail Mismatch { what } }
-}
+import ./stacks { check }
 
 // Returns the most bytes that this program has used so far.
 fn peak_memory() -> Int {

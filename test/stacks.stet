@@ -1,13 +1,26 @@
-// Makes trees whose totals are stacked one above another, for the scripts that measure an audit.
+// What the scripts that measure an audit share: trees whose totals are stacked one above another.
 import random
 import totals { Entry, Id, Tree }
 
+pub data Mismatch { what: Text }
+
+pub fn check(holds: Bool, what: Str) {
+  if not holds { fail Mismatch { what } }
+}
+
 // The total to day d has two parts, day d and the total to day d - 1. The total to day 1 has none.
-pub fn running_totals(days: Int, total_to: fn(Int) -> Int, figure_on: fn(Int) -> Int) -> Tree {
+pub fn running_totals(
+  days: Int,
+  total_to: fn(Int) -> Int,
+  figure_on: fn(Int) -> Int,
+  is_day_first: Bool = true,
+) -> Tree {
   var tree = Tree.new("Total", :exact(total_to(days))), total = tree.root()
   for day in reverse 2..=days {
-    _ = tree.add(total, "Day", :exact(figure_on(day)))
-    total = tree.add(total, "Total", :exact(total_to(day - 1)))
+    if is_day_first { _ = tree.add(total, "Day", :exact(figure_on(day))) }
+    earlier = tree.add(total, "Total", :exact(total_to(day - 1)))
+    if not is_day_first { _ = tree.add(total, "Day", :exact(figure_on(day))) }
+    total = earlier
   }
 
   tree
