@@ -1,5 +1,5 @@
 // Checks that audits of stacked contradictions do no more work than README.md describes.
-import totals { Audit, Tree }
+import totals { Audit, Contradiction, Id, Tree }
 import unix { Process }
 import ./stacks { check }
 
@@ -24,6 +24,47 @@ fn swapped_columns(is_day_first: Bool) {
   check(took < 5s, "the time for swapped columns")
 }
 
+// Counts the nodes between a contradiction's total and its parts, and all of their children.
+fn nodes_to_go_through(tree: Tree, child_counts: [Int], contradiction: Contradiction) -> Int {
+  var between = Set<Id>()
+  for part in contradiction.parts {
+    var id = part.node
+    while tree.parent(id) is some(parent) and parent != contradiction.total.node {
+      if between.has(parent) { break }
+      between.add(parent)
+      id = parent
+    }
+  }
+
+  between.keys().sum(id => 1 + child_counts[Int(id)])
+}
+
+// Returns README.md's account of an audit's work: the tree, and then each contradiction's share.
+fn described_work(tree: Tree, audit: Audit) -> Int {
+  child_counts = tree.ids().map(id => Int(tree.children(id).size))
+  tree.size()
+    + audit.findings.sum(finding => nodes_to_go_through(tree, child_counts, finding.contradiction))
+}
+
+// Each tree is doubled for as long as README.md says that its audit is quick. A node usually takes
+// under a microsecond, so the limit leaves room for a slow machine, but not for time that grows
+// faster than it should.
+fn drawn_trees() {
+  for seed in 0..200 {
+    for size in [1000, 2000, 4000, 8000, 16_000, 32_000] {
+      tree = stacks.draw(u64(seed), size)
+      (audit, took) = timed_audit(tree)
+      work = described_work(tree, audit)
+      check(
+        took < 100ms + 10us * work,
+        "the time for drawn tree {seed} of {size} nodes, which is {took}",
+      )
+      if work > 100_000 { break }
+    }
+  }
+}
+
 fn main() {
+  drawn_trees()
   for is_day_first in [true, false] { swapped_columns(is_day_first) }
 }
