@@ -131,3 +131,29 @@ test "a misprint in a larger tree is among the entries blamed" (seed: u64) {
     }
   }
 }
+
+// Returns the entries that make up a node's lower bound, going only by its own branch.
+fn lower_bounds(tree: Tree, id: Id) -> List<(Id, i128)> {
+  own = tree.entry(id).range().low
+  parts = tree.children(id).flat_map(child => lower_bounds(tree, child))
+  if own >= parts.sum(part => part.1) { [(id, own)] } else { parts }
+}
+
+test "at any depth, the parts blamed are the largest, and of equal ones the earliest" (seed: u64) {
+  var tree = planted.misprinted(seed)
+  while contradiction_in(tree) is some(contradiction) {
+    total = contradiction.total
+    if total.side == :high {
+      parts = tree.children(total.node).flat_map(child => lower_bounds(tree, child))
+      var blamed = List<Id>(), sum: i128 = 0
+      for (id, value) in parts.sorted_by(((id, value)) => (-value, id)) {
+        if sum <= total.value { blamed.push(id) }
+        sum += value
+      }
+
+      expect contradiction.parts.map(part => part.node) == blamed.sorted()
+    }
+
+    for id in contradiction.nodes() { tree.set_entry(id, :unknown) }
+  }
+}
