@@ -60,7 +60,7 @@
   "No one entry accounts for it", indented by two spaces. With no contradiction it's "No
   contradictions". It doesn't end with a newline.
 - An audit of 110,101 nodes with 1,000 misprints in separate branches takes under five seconds, with
-  its report.
+  its report. So does one of 100,000 running totals, if each contradiction is a total and its child.
 - Cited entries are listed in the order that their nodes were added, though an explanation has those
   that it adds before those that it subtracts.
 - A solution keeps its own copy of the tree, so later edits don't change it.

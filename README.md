@@ -119,7 +119,7 @@ as long as a few solves, and then for each contradiction it goes through the nod
 and its parts, and all of their children. Contradictions in separate branches don't share those, so
 1,000 misprints among 110,000 nodes take about 0.05 s, and half a million among a million nodes take
 about a second. But 1,000 totals in a chain, each contradicted by one of the same 100,000 leaves,
-take about 5 s, and about 20 s if they each reach their parts through the same chain of 100,000
+take over a second, and about 20 s if they each reach their parts through the same chain of 100,000
 blanks.
 
 ## Calls
@@ -229,7 +229,8 @@ A call can still run out of memory, if the tree is too large for the machine.
 - That a program that says `must not panic` or `must terminate` can make every call and be released.
   Its first release takes a minute or so, since it proves the package's code again.
   slow/strict_callers.sh tries that, and `stet test` doesn't run it.
-- That an audit's memory is in proportion to the tree's size, however many contradictions it has.
+- That an audit's memory is in proportion to the tree's size, however many contradictions it has,
+  and that it takes no longer than is described above.
 - That trees of a million nodes, with the largest figures, can be solved and explained, and that
   trees of that size can be audited, and filled in as printed. No bound on time or memory is
   proved.

@@ -88,8 +88,10 @@ fn withdraw_contradictions(edit tree: Tree) -> (List<Contradiction>, List<Range>
 
   spec given = tree
   var below = tree.nodes.map(node => node.stated), found = List<Contradiction>()
+  var leads = leads_from(tree, below, tree.nodes.size)
   for at in reverse 0..tree.nodes.size {
     invariant tree.is_without(given, found) and is_passed_up_from(tree.nodes, below, at)
+    invariant are_leads_except(tree, below, leads, at - 1, [])
     invariant every one in found {
       Int(one.total.node) >= at and one.is_isolated_in(given) and parts_can_return(given, tree, one)
     }
@@ -97,15 +99,16 @@ fn withdraw_contradictions(edit tree: Tree) -> (List<Contradiction>, List<Range>
     if passed_up(tree, below, at) is some(range) {
       proof one_range_changes(tree, below, at, range)
       below[at] = range
-      continue
+    } else {
+      contradiction = contradiction_at(tree, below, leads, at)
+      spec before = tree
+      proof is_within_same_shape(tree, tree, contradiction)
+      set_aside_one(edit tree, edit below, edit leads, contradiction)
+      proof one_more_is_aside(given, before, tree, found, contradiction)
+      found.push(contradiction)
     }
 
-    contradiction = contradiction_at(tree, below, at)
-    spec before = tree
-    proof is_within_same_shape(tree, tree, contradiction)
-    set_aside_one(edit tree, edit below, contradiction)
-    proof one_more_is_aside(given, before, tree, found, contradiction)
-    found.push(contradiction)
+    leads[at] = lead_of(tree, below, leads, at)
   }
 
   found.reverse()
@@ -113,17 +116,25 @@ fn withdraw_contradictions(edit tree: Tree) -> (List<Contradiction>, List<Range>
 }
 
 // Withdraws a contradiction's entries, and passes up again as far as its total.
-fn set_aside_one(edit tree: Tree, edit below: List<Range>, contradiction: Contradiction) {
+fn set_aside_one(
+  edit tree: Tree,
+  edit below: List<Range>,
+  edit leads: List<Lead>,
+  contradiction: Contradiction,
+) {
   proved require contradiction.is_within(tree)
   proved require is_passed_up_from(tree.nodes, below, Int(contradiction.total.node) + 1)
+  proved require are_leads_except(tree, below, leads, Int(contradiction.total.node), [])
   claim is_withdrawn(old tree, tree, contradiction)
     and parts_can_return(old tree, tree, contradiction)
   claim is_passed_up_from(tree.nodes, below, Int(contradiction.total.node))
+  claim are_leads_except(tree, below, leads, Int(contradiction.total.node), [])
 
   paths = paths_under(tree, contradiction)
   withdraw(edit tree, contradiction)
   proof below_is_a_plan(old tree, tree, below, contradiction)
   pass_up_along(tree, paths, edit below)
+  update_leads_along(tree, below, paths, edit leads)
   range = range_of_parts(tree, below, paths.top)
   proof one_range_changes(tree, below, paths.top, range)
   below[paths.top] = range

@@ -26,9 +26,10 @@ pub fn Contradiction.nodes(self) -> List<Id> {
 
 // Explains why a node's entry has no value in common with the sum of its children's ranges.
 // allow(slow-guard): the parts have just been sorted, so one more pass over them costs little.
-fn contradiction_at(tree: Tree, below: [Range], at: Size) -> Contradiction {
+fn contradiction_at(tree: Tree, below: [Range], leads: [Lead], at: Size) -> Contradiction {
   proved require at < tree.nodes.size, not tree.nodes[at].children.is_empty()
   proved require is_passed_up_from(tree.nodes, below, at + 1), conflicts(tree.nodes[at], below)
+  proved require are_leads_except(tree, below, leads, at, [])
   claim result.is_real(tree) and tree.needs_each(result.cited())
   claim is_in_node_order(result.parts) and result.has_parts_under_total(tree)
   claim Int(result.total.node) == at and all_restrict(result.cited())
@@ -37,7 +38,7 @@ fn contradiction_at(tree: Tree, below: [Range], at: Size) -> Contradiction {
   proof children_fit(tree, below, at)
   if node.stated.high is some(high) and high < sum_of(node.children, below).low {
     total = Bound { node: Id(at), name: node.name, side: :high, value: high }
-    parts = fewest_exceeding(bounds_behind(tree, below, node.children, :low), high)
+    parts = fewest_exceeding(tree, below, leads, at, high)
     proof cannot_all_hold(tree, total, parts)
     proof each_is_needed(tree, total, parts)
     return Contradiction { total, parts }
@@ -49,35 +50,6 @@ fn contradiction_at(tree: Tree, below: [Range], at: Size) -> Contradiction {
   proof cannot_all_hold(tree, total, parts)  // It's the same argument, with the sides swapped.
   proof each_is_needed(tree, total, parts)
   Contradiction { total, parts }
-}
-
-// Keeps only as many of the largest bounds as it takes to add up to more than `limit`.
-fn fewest_exceeding(take bounds: List<Bound>, limit: i128) -> List<Bound> {
-  proved require 0 <= limit <= entry_limit, limit < value_of(bounds)
-  proved require every bound in bounds { 0 <= bound.value <= entry_limit }
-  claim value_of(result) > limit and every bound in result { (old bounds).has(bound) }
-  claim every bound in result { value_of(result) - bound.value <= limit }
-  claim is_in_node_order(result)
-  claim every figures: List<i128> {
-    if figures.all(figure => figure >= 0) {
-      cited_total(result, figures) <= cited_total(old bounds, figures)
-    }
-  }
-
-  bounds.sort_by(bound => -bound.value)
-  var total: i128 = 0, needed: Size = 0
-  while total <= limit {
-    invariant needed <= bounds.size and total == value_of(bounds[..needed])
-    invariant every at in 0..needed { total - bounds[at].value <= limit }
-
-    total += bounds[needed].value
-    needed += 1
-  }
-
-  bounds.truncate(needed)
-  bounds.shrink_to_fit()  // An audit keeps this list, which had room for every part.
-  bounds.sort_by(bound => bound.node)
-  bounds
 }
 
 // Whether the bounds are what the entries say, and no figures that add up agree with those entries.

@@ -143,7 +143,9 @@ fn pass_up(tree: Tree) -> List<Range> fails Contradiction {
     proof children_fit(tree, below, at)
     proof sum_is_a_range(node.children, below)
     parts = sum_of(node.children, below).range()
-    below[at] = node.stated.intersection(parts) else fail contradiction_at(tree, below, at)
+    below[at] = node.stated.intersection(parts)
+      else fail contradiction_at(tree, below, leads_from(tree, below, at + 1), at)
+
     prove every later in at..tree.nodes.size {
       is_passed_up(tree.nodes[later], below, below[later])
     } by {

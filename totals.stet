@@ -11,10 +11,10 @@ must not panic
 import ./entry { entry_limit }
 import ./range
 
-part solve, fill, printed, explain, contradiction, audit, suspects
+part solve, fill, printed, explain, contradiction, blame, audit, suspects
 part proofs/sums, proofs/branches, proofs/passes, proofs/limits, proofs/plans, proofs/bounds
 part proofs/witnesses
-part proofs/needed
+part proofs/needed, proofs/leads
 part proofs/audits
 part proofs/trials
 part proofs/corrections
