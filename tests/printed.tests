@@ -176,3 +176,45 @@ test "with no rounded entry, the two fillings are the same" (seed: u64) {
   for (id, _) in printed_figures(tree) { tree.set_entry(id, :unknown) }
   expect as_printed(tree) == tree.solve().filling().items
 }
+
+fn published(tree: Tree) -> List<i128> { tree.audit().solution.filling_as_printed().items }
+
+test "an audit's filling changes two figures for two misprints" {
+  tree = table_of(:exact(100), [
+    (0, :exact(60)),
+    (0, :exact(40)),
+    (1, :exact(25)),
+    (1, :exact(53)),
+    (2, :exact(110)),
+    (2, :unknown),
+  ])
+  expect published(tree) == [100, 60, 40, 25, 35, 40, 0]
+  expect tree.audit().solution.filling_as_printed().items == [100, 100, 0, 100, 0, 0, 0]
+}
+
+test "an audit's filling keeps a total, and then its earlier parts" {
+  tree = table_of(:exact(100), [(0, :exact(60)), (0, :exact(45)), (1, :exact(25)), (1, :exact(35))])
+  expect published(tree) == [100, 60, 40, 25, 35]
+}
+
+test "a rounded figure that was set aside can move out of its range" {
+  tree = table_of(:exact(100), [(0, tens(90)), (0, tens(40)), (1, :exact(25)), (1, :exact(35))])
+  expect tree.audit().set_aside == [Id(1), Id(3), Id(4)]
+  expect published(tree) == [100, 60, 40, 25, 35]
+}
+
+test "a rounded entry that wasn't set aside comes first, and what still fits is kept" {
+  tree = table_of(:exact(100), [(0, :exact(72)), (0, :exact(50)), (0, tens(30))])
+  expect tree.audit().set_aside == [Id(0), Id(1), Id(2)]
+  expect published(tree) == [100, 20, 50, 30]
+}
+
+test "a total that no longer fits gives way to a part that does" {
+  tree = table_of(:exact(100), [(0, :exact(300)), (0, :exact(90)), (0, :exact(50))])
+  expect published(tree) == [440, 300, 90, 50]
+}
+
+test "a bounded entry that was set aside has no say" {
+  tree = table_of(:exact(100), [(0, :at_least(120)), (0, tens(30)), (0, :unknown)])
+  expect published(tree) == [100, 70, 30, 0]
+}
