@@ -1,4 +1,5 @@
 import totals { Entry, Id, Tree }
+import ./by_hand
 import ./model { SmallTree }
 import ./planted
 
@@ -116,47 +117,68 @@ test "a child's whole branch comes before a later child, whenever its nodes were
   expect as_printed(tree) == [63, 30, 33, 30]
 }
 
-// Returns each rounded node with its printed figure, in the order of an indented table.
-fn printed_figures(tree: Tree) -> List<(Id, Int)> {
-  var found = List<(Id, Int)>(), waiting: List<Id> = [tree.root()]
+fn in_table_order(tree: Tree) -> List<Id> {
+  var found = List<Id>(), waiting: List<Id> = [tree.root()]
   while waiting.pop() is some(id) {
-    if tree.entry(id) is :rounded(shown, _, _) { found.push((id, shown)) }
+    found.push(id)
     waiting.append(tree.children(id).reversed())
   }
 
   found
 }
 
-test "a small tree's filling is the one that a search of every filling picks" (small: SmallTree) {
-  tree = small.build()
-  var fillings = model.all_fillings(tree)
-  for (id, shown) in printed_figures(tree) {
+// Returns each rounded node with its printed figure, in the order of an indented table.
+fn printed_figures(tree: Tree) -> List<(Id, Int)> {
+  in_table_order(tree).filter_map(id => {
+    if tree.entry(id) is :rounded(shown, _, _) { (id, shown) } else { none }
+  })
+}
+
+// Keeps the fillings that have each figure in turn, if any do, and then those that are nearest.
+fn best_for(printed: [(Id, Int)], candidates: [List<i128>]) -> List<List<i128>> {
+  var fillings = copy candidates
+  for (id, shown) in printed {
     keeping = fillings.filter(figures => figures[Int(id)] == shown)
     if not keeping.is_empty() { fillings = keeping }
   }
 
-  for (id, shown) in printed_figures(tree) {
+  for (id, shown) in printed {
     nearest = fillings.min_by(figures => (figures[Int(id)] - shown).abs())?.get(Int(id))
     fillings = fillings.filter(figures => figures[Int(id)] == nearest)
   }
 
-  least = fillings.map(figures => figures[0]).min() else return
-  expect as_printed(tree) == fillings.filter(figures => figures[0] == least).max()
+  fillings
+}
+
+// Of the fillings with the least total, returns the one that favors earlier children.
+fn first_of(fillings: [List<i128>]) -> List<i128>? {
+  least = try fillings.map(figures => figures[0]).min()
+  fillings.filter(figures => figures[0] == least).max()
+}
+
+test "a small tree's filling is the one that a search of every filling picks" (small: SmallTree) {
+  tree = small.build()
+  picked = first_of(best_for(printed_figures(tree), model.all_fillings(tree))) else return
+  expect as_printed(tree) == picked
 }
 
 // Makes the printed figures exact one at a time, and solves the whole tree for each.
-fn filled_by_hand(tree: Tree) -> List<i128> {
+fn pinned_by_hand(tree: Tree, printed: [(Id, Int)]) -> Tree {
   var pinned = copy tree
-  for (id, shown) in printed_figures(tree) {
+  for (id, shown) in printed {
     if pinned.solve().range(id).has(shown) { pinned.set_entry(id, :exact(shown)) }
   }
 
-  for (id, shown) in printed_figures(tree) {
+  for (id, shown) in printed {
     range = pinned.solve().range(id)
-    pinned.set_entry(id, :exact(Int(i128(shown).clamp(range.low, range.high else range.low))))
+    pinned.set_entry(id, :exact(Int(min(max(shown, range.low), range.high else i128.max_value()))))
   }
 
-  pinned.solve().filling().items
+  pinned
+}
+
+fn filled_by_hand(tree: Tree) -> List<i128> {
+  pinned_by_hand(tree, printed_figures(tree)).solve().filling().items
 }
 
 test "a larger tree's filling is consistent, and is the one made by hand" (seed: u64) {
@@ -217,4 +239,54 @@ test "a total that no longer fits gives way to a part that does" {
 test "a bounded entry that was set aside has no say" {
   tree = table_of(:exact(100), [(0, :at_least(120)), (0, tens(30)), (0, :unknown)])
   expect published(tree) == [100, 70, 30, 0]
+}
+
+// Returns the exact and rounded entries among `ids` with their figures, in the order of a table.
+fn figures_of(tree: Tree, ids: [Id]) -> List<(Id, Int)> {
+  in_table_order(tree).filter(id => ids.has(id)).filter_map(id => match tree.entry(id) {
+    :exact(shown) | :rounded(shown, _, _) => (id, shown)
+    else => none
+  })
+}
+
+test "a small audit's filling is the one that a search of every filling picks" (small: SmallTree) {
+  tree = small.build()
+  aside = by_hand.entries_of(by_hand.contradictions(tree))
+  rest = by_hand.without(tree, aside)
+  fillings = best_for(printed_figures(rest), model.all_fillings(rest))
+  expect published(tree) == first_of(best_for(figures_of(tree, aside), fillings))
+}
+
+test "a larger audit's filling is the one made by hand" (seed: u64) {
+  tree = planted.misprinted(seed)
+  aside = by_hand.entries_of(by_hand.contradictions(tree))
+  rest = by_hand.without(tree, aside)
+  pinned = pinned_by_hand(pinned_by_hand(rest, printed_figures(rest)), figures_of(tree, aside))
+  expect model.agrees(rest, published(tree))
+  expect published(tree) == pinned.solve().filling().items
+}
+
+test "no figure that an audit's filling changes could simply have been left alone" (seed: u64) {
+  tree = planted.misprinted(seed)
+  figures = published(tree)
+  printed = figures_of(tree, tree.ids())
+
+  // This has the entries that the filling still shows, and what it gives the rounded ones that
+  // hold.
+  var settled = copy tree.audit().solution.tree
+  for (id, shown) in printed {
+    if figures[Int(id)] == shown or settled.entry(id) is :rounded(..) {
+      settled.set_entry(id, :exact(Int(figures[Int(id)])))
+    }
+  }
+
+  solution = settled.solve()
+  for (id, shown) in printed {
+    expect figures[Int(id)] == shown or not solution.range(id).has(shown)
+  }
+}
+
+test "with no contradiction, an audit's filling is the solution's" (seed: u64) {
+  tree = planted.plant(seed).tree
+  expect published(tree) == as_printed(tree)
 }
