@@ -1,18 +1,14 @@
 # Notes
 
 ## Open questions about the spec
-- **What should `filling_as_printed` do when the printed figures can't all be kept?** A total of 100
-  with parts of 30, 30 and 30, all rounded to 10, is a sound table whose printed figures don't add
-  up. That's common, and the ticket doesn't cover it. Rule 4 outranks the ticket there, so some
-  figures move, as rule 17 says, and this table gives 100, 32, 34, 34. Nothing flags those that
-  moved. It could instead fail, or keep parts before their totals, or move many figures a little.
+None.
 
 ## Rules that must always hold
 1. A range never leaves out a value that the node could have.
 2. Both finite ends of a range occur in some consistent filling, and a range has no upper end only
    if the node can be as large as you like.
 3. A value is called known only when its range holds one number.
-4. A filling adds up, and agrees with every entry.
+4. A solution's filling adds up, and agrees with every entry.
 5. The entries in a contradiction really can't all hold, though the rest could without any one. A
    tree that can be filled in is never refused.
 6. The entries that explain a bound are enough to force it, and each is needed.
@@ -33,12 +29,17 @@
     contradiction's other entries hold along with every entry that wasn't set aside.
 15. An audit's solution is just what solving gives with the entries set aside unknown, and never
     cites one of them.
-16. If some consistent filling has every rounded entry's printed figure, `filling_as_printed` does.
-    In a tree with no rounded entry, it's the same as `filling`.
+16. If some consistent filling has every rounded entry's printed figure, a solution's
+    `filling_as_printed` does. In a tree with no rounded entry, it's the same as `filling`.
 17. Otherwise it moves a printed figure only if that can't be kept along with those that it keeps,
     and no figure could be nearer to what was printed without another being farther.
-18. Given its figures for the rounded entries, `filling_as_printed` makes the grand total as small
-    as it can be, and gives earlier children as much as they can take.
+18. Given its figures for the rounded entries, it makes the grand total as small as it can be, and
+    gives earlier children as much as they can take.
+19. An audit's `filling_as_printed` adds up, and agrees with every entry that wasn't set aside. The
+    rounded ones among them get the figures that its solution's does, and with no contradiction the
+    two are the same.
+20. It changes a printed figure that was set aside only if that can't be kept along with the figures
+    settled before it.
 
 ## Other rules
 - A node has one entry. Where two reports give the same quantity, put the second on an only child,
@@ -46,7 +47,9 @@
 - Where printed figures clash, `filling_as_printed` goes through them as an indented table lists
   them: a total before its parts, and a child and all that's under it before a later child. It keeps
   each that fits with those already kept. Then, in the same order, it puts each of the others as
-  near as it can be. It needn't move the fewest figures possible.
+  near as it can be. It never fails, and needn't move the fewest figures possible. An audit's does
+  all of that for the rounded entries that weren't set aside, and then again for the exact and
+  rounded ones that were.
 - A name is only a label, so two nodes may share one.
 - Of several contradictions, `solve` reports the one at the latest node added whose entry doesn't
   fit those under it. If the parts are too large, it blames the largest first, until they're over.

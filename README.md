@@ -3,7 +3,7 @@ A Stet package that fills in the blanks in a hierarchy where children add up to 
 it a tree of nonnegative whole numbers, each exact, bounded, rounded or unknown. It finds the tight
 range of every node, explains any bound by the entries behind it, and produces a complete set of
 figures. If the entries can't all hold, it says which ones conflict, and an audit says which could
-be the misprints and solves the rest.
+be the misprints, solves the rest, and gives figures to publish.
 
 Add it to your project with `stet add PATH_TO_THIS_FOLDER local/totals`, and then:
 
@@ -58,9 +58,10 @@ estimate, and neither narrows a range or makes a value known.
   allow. It treats a rounded entry as just a range, so the town above comes back as 1150.
 - **`filling_as_printed()` is for publishing.** A rounded entry gets the figure that was shown, so
   the town stays 1200, and South is 500. The grand total is as small as it can then be. A bounded
-  entry has no printed figure, and nor does one that an audit set aside.
+  entry has no printed figure.
 
-In both, earlier children get as much as they can take.
+In both, earlier children get as much as they can take. If the table may have misprints, publish
+its audit's filling instead, as "Publishing after an audit" says.
 
 **Printed figures don't always add up, and then some of them have to move.** With everything rounded
 to 10, a total of 100 can have parts of 30, 30 and 30, and `filling_as_printed` gives 100, 32, 34
@@ -122,6 +123,40 @@ about a second. But 1,000 totals in a chain, each contradicted by one of the sam
 take over a second, and about 20 s if they each reach their parts through the same chain of 100,000
 blanks.
 
+## Publishing after an audit
+**Publish `audit.filling_as_printed()`.** For the table above it gives 100, 60, 40, 25, 35, 40 and
+0, which changes only Birch and Cedar. Don't publish a filling of `audit.solution`, to which every
+entry that was set aside is a blank, even a correct one. That would change five figures here.
+
+1. Every entry that wasn't set aside holds. The rounded ones get the figures that the solution's
+   `filling_as_printed` gives them.
+2. Each exact or rounded entry that was set aside keeps its printed figure if that still fits,
+   taking totals before their parts and earlier children before later ones. Then, in the same order,
+   the others go as near as they can, which may be too far to round to what was printed.
+3. The rest is filled in as usual. A bounded entry that was set aside has no say.
+
+With no contradiction, that's the same as the solution's. To list every figure that it changed, and
+every bound that it broke, compare it with the tree that you audited:
+
+```stet
+filling = audit.filling_as_printed()
+changed = tree.ids().filter(id => match tree.entry(id) {
+  :exact(shown) | :rounded(shown, _, _) => filling[id] != shown
+  else => not tree.entry(id).range().has(filling[id])
+})
+```
+
+The figures add up, but they needn't be the true ones, so check what changed against your source.
+- **Which figure gives way is a guess.** It goes by the order of the table, and not by which entries
+  are suspects. Birch comes out right above only because it's after Ash. Cedar becomes 40, though it
+  should be 10.
+- **A lone suspect may be correct if there are two misprints.** A total of 100 with parts of 300, 90
+  and 50 has one suspect, the total, and the filling makes it 440. But if the parts should be 30, 20
+  and 50, the total was right.
+- **Setting entries aside can hide another misprint.** In that table, 90 and 50 are over 100 by
+  themselves. But once the total is set aside they contradict nothing, so the report never mentions
+  them, and the filling keeps both.
+
 ## Calls
 | Call | What it does |
 |-|-|
@@ -142,6 +177,7 @@ blanks.
 | `finding.suspects` | Has each suspect's `node`, `name` and `correction`, in the order that the nodes were added |
 | `audit.set_aside` | Lists the ids of the entries set aside, in the order that their nodes were added |
 | `audit.solution` | Is the `Solution` for the rest, with the same ids |
+| `audit.filling_as_printed()` | Returns a filling for publishing, which also keeps the figures that were set aside where it can |
 
 Contradictions, explanations and reports print each line break in a name (LF, CR or CR LF) as one
 space. A name that you read back is as you gave it.
@@ -201,6 +237,13 @@ proved to occur at least as far as 2^126. Far above that, a total might not fit 
 - If withdrawing one entry would let a contradictory tree be filled in, the audit lists one
   contradiction, that entry is a suspect, and no range for the rest leaves out a figure that the
   tree could then have.
+- An audit's `filling_as_printed` adds up, and agrees with every entry that wasn't set aside. It
+  gives the rounded ones the same figures as the solution's does. With no contradiction, the two are
+  the same throughout.
+- While those rounded entries have those figures, an exact or rounded figure that was set aside and
+  then moved can't be put back without moving another that was kept. Nor can it be brought nearer
+  without taking another farther. Once those have their figures too, the grand total is as small as
+  it can be, and earlier children are favored.
 
 **Entries and edits**
 - An entry allows just the values described under "Entries", and is refused just for the reasons
@@ -224,7 +267,8 @@ A call can still run out of memory, if the tree is too large for the machine.
   that its suspects are listed once each, in order.
 - The text of messages and of an audit's report, including the names, figures and sum that they
   print.
-- Which printed figures `filling_as_printed` moves, when it has a choice. NOTES.md has that rule.
+- Which printed figures a solution's or an audit's `filling_as_printed` moves, when it has a choice.
+  NOTES.md has that rule.
 - Which figures `filling_at` gives the other nodes, where there's a choice.
 - That a program that says `must not panic` or `must terminate` can make every call and be released.
   Its first release takes a minute or so, since it proves the package's code again.

@@ -14,7 +14,11 @@ pub type Audit {
   pub readonly set_aside: List<Id>,
   // What solving gives with those entries unknown.
   pub readonly solution: Solution,
+  // For each node, the figure that was printed, if its entry was exact or rounded and is set aside.
+  printed_aside: List<Int?>,
 }
+  claim @printed_aside.size == @solution.tree.nodes.size
+  claim if @findings.is_empty() { has_no_figure(@printed_aside) }
 
 // A contradiction and its suspects, in the order that their nodes were added. There may be none.
 pub data Finding { contradiction: Contradiction, suspects: List<Suspect> }
@@ -48,6 +52,7 @@ pub fn Tree.audit(self) -> Audit {
   }
 
   claim every at in 1..result.set_aside.size { result.set_aside[at - 1] < result.set_aside[at] }
+  claim result.has_figures_from(self)
 
   claim every finding in result.findings { finding.misses_nothing(self, result.solution.tree) }
   claim every finding in result.findings { finding.overstates_nothing(self, result.solution.tree) }
@@ -75,7 +80,9 @@ pub fn Tree.audit(self) -> Audit {
   }
 
   findings = findings_for(self, solution, contradictions)
-  Audit { findings, set_aside, solution }
+  printed_aside =
+    @ids().map(id => if rest.entry(id) != @entry(id) { @entry(id).printed() } else { none })
+  Audit { findings, set_aside, solution, printed_aside }
 }
 
 // Returns the contradictions in the order of their totals, and what `pass_up` gives without them.
@@ -253,6 +260,17 @@ fn pass_up_along(tree: Tree, paths: Paths, edit below: List<Range>) {
 
 pub spec fn Audit.contradictions(self) -> [Contradiction] {
   @findings.map(finding => finding.contradiction)
+}
+
+// Whether the audit has the figure of each exact or rounded entry that it set aside, and no other.
+pub spec fn Audit.has_figures_from(self, given: Tree) -> Bool {
+  @printed_aside.size == given.nodes.size and every at, node in given.nodes {
+    match node.entry {
+      :exact(shown) | :rounded(shown, _, _) if any_cites(@contradictions(), at) =>
+        @printed_aside[at] == shown
+      else => @printed_aside[at] is none
+    }
+  }
 }
 
 pub spec fn Tree.can_be_filled(self) -> Bool {

@@ -55,6 +55,14 @@ pub fn Entry.range(self) -> Range fails InvalidEntry {
   }
 }
 
+// Returns the figure that a table shows for this entry. A bounded or unknown one has none.
+internal fn Entry.printed(self) -> Int? {
+  match self {
+    :exact(shown) | :rounded(shown, _, _) => shown
+    else => none
+  }
+}
+
 fn bounded(low: Int, high: Int) -> Range fails InvalidEntry {
   if low < 0 or high < 0 { fail :negative }
   if low > high { fail :low_above_high }

@@ -1,4 +1,4 @@
-// Produces a filling that keeps the figures that were printed for rounded entries.
+// Produces fillings that keep the figures that were printed.
 //
 // Printed figures needn't add up, so they're pinned one at a time, each only if there's still room
 // for it. Solving again after each would take too long. But a walk around the tree, which passes
@@ -37,20 +37,8 @@ pub fn Solution.filling_as_printed(self) -> Filling {
     }
   }
 
-  proof below_is_bounded(@tree, @below)
-  stops = tour(@tree)
-  kept = pin_printed(@tree, stops, @below, :shown)
-  plan = pin_printed(@tree, stops, kept, :nearest)
+  plan = @plan_as_printed(tour(@tree))
   items = fill(@tree, plan)
-
-  prove every figures: List<i128> {
-    if @tree.agrees(figures) and @tree.keeps_as_much(figures, items) {
-      is_in_plan(figures, kept) and @tree.keeps_as_much(items, figures)
-    }
-  } by {
-    below_holds_figures(@tree, @below, figures)
-  }
-
   prove every figures: List<i128> {
     if @tree.agrees(figures) and @tree.is_as_near(figures, items) {
       is_in_plan(figures, plan)
@@ -58,22 +46,143 @@ pub fn Solution.filling_as_printed(self) -> Filling {
         and @tree.favors_earlier_children(items, figures)
     }
   } by {
-    // They keep whatever this does, so the first walk didn't rule them out either.
-    prove @tree.keeps_as_much(figures, items)
-    prove is_no_worse(@tree, figures, plan, :nearest)
     greedy_favors_earlier(@tree, plan, items, figures)
   }
 
   Filling { items }
 }
 
-// What a rounded entry may be pinned to. Pinning to the nearest figure comes second, since it could
-// take the room that a later entry needs to stay as shown.
+// Returns a filling for publishing, which agrees with every entry that wasn't set aside, and gives
+// the rounded ones the figures that the solution's filling for publishing does.
+//
+// The exact and rounded entries that were set aside then keep their figures where they still can,
+// in the same order. Those that have to move stay as near as they then can.
+pub fn Audit.filling_as_printed(self) -> Filling {
+  spec tree = @solution.tree
+
+  claim tree.agrees(result.items)
+  claim tree.rounds_alike(result.items, @solution.filling_as_printed().items)
+  claim if @findings.is_empty() { result.items == @solution.filling_as_printed().items }
+
+  // No such filling keeps another figure that was set aside without giving up one that this keeps.
+  claim every figures: List<i128> {
+    if tree.agrees(figures)
+        and tree.rounds_alike(figures, result.items)
+        and @keeps_as_much(figures, result.items) {
+      @keeps_as_much(result.items, figures)
+    }
+  }
+
+  // Nor does any bring one nearer without taking another farther. Of those that tie with it, this
+  // has the least total and favors earlier children.
+  claim every figures: List<i128> {
+    if tree.agrees(figures)
+        and tree.rounds_alike(figures, result.items)
+        and @is_as_near(figures, result.items) {
+      @is_as_near(result.items, figures)
+        and result[tree.root()] <= figures[0]
+        and tree.favors_earlier_children(result.items, figures)
+    }
+  }
+
+  stops = tour(@solution.tree)
+  rounded = @solution.plan_as_printed(stops)
+  plan = keep_printed(@solution.tree, stops, rounded, @printed_aside)
+  items = fill(@solution.tree, plan)
+  prove every figures: List<i128> {
+    if tree.agrees(figures) and tree.rounds_alike(figures, items) { is_in_plan(figures, rounded) }
+  }
+
+  prove every figures: List<i128> {
+    if tree.agrees(figures) and tree.rounds_alike(figures, items) and @is_as_near(figures, items) {
+      is_in_plan(figures, plan)
+        and @is_as_near(items, figures)
+        and tree.favors_earlier_children(items, figures)
+    }
+  } by {
+    greedy_favors_earlier(tree, plan, items, figures)
+  }
+
+  Filling { items }
+}
+
+// Narrows `below` to one figure for each rounded entry.
+fn Solution.plan_as_printed(self, stops: [Size]) -> List<Range> {
+  proved require is_tour(@tree, stops)
+  claim is_plan(@tree.nodes, result) and is_bounded(@tree, result)
+  claim if not @tree.has_rounded_entry() { result == @below }
+  claim every at, node in @tree.nodes {
+    if node.entry is :rounded(..) { result[at].high == result[at].low }
+  }
+
+  claim every figures: List<i128> {
+    if @tree.agrees(figures) and @tree.keeps_as_much(figures, low_ends(result)) {
+      @tree.keeps_as_much(low_ends(result), figures)
+    }
+  }
+
+  claim every figures: List<i128> {
+    if @tree.agrees(figures) and @tree.is_as_near(figures, low_ends(result)) {
+      is_in_plan(figures, result)
+    }
+  }
+
+  proof below_is_bounded(@tree, @below)
+  prove every figures: List<i128> {
+    if @tree.agrees(figures) { is_in_plan(figures, @below) }
+  } by {
+    below_holds_figures(@tree, @below, figures)
+  }
+
+  printed =
+    @tree.nodes.map(node => if node.entry is :rounded(shown, _, _) { some(shown) } else { none })
+  keep_printed(@tree, stops, @below, printed)
+}
+
+// Narrows a plan to one figure for each node that has a printed one.
+fn keep_printed(tree: Tree, stops: [Size], plan: [Range], printed: [Int?]) -> List<Range> {
+  proved require is_tour(tree, stops), printed.size == tree.nodes.size
+  proved require is_plan(tree.nodes, plan), is_bounded(tree, plan)
+  claim is_plan(tree.nodes, result) and is_bounded(tree, result) and is_narrower(result, plan)
+  claim if has_no_figure(printed) { result == plan }
+  claim every at, shown in printed {
+    if shown is not none { result[at].high == result[at].low }
+  }
+
+  claim every figures: List<i128> {
+    if tree.agrees(figures)
+        and is_in_plan(figures, plan)
+        and is_no_worse(printed, figures, result, :shown) {
+      every at, shown in printed {
+        if shown is some(figure) and figures[at] == figure { result[at].low == figure }
+      }
+    }
+  }
+
+  claim every figures: List<i128> {
+    if tree.agrees(figures)
+        and is_in_plan(figures, plan)
+        and is_no_worse(printed, figures, result, :nearest) {
+      is_in_plan(figures, result)
+    }
+  }
+
+  kept = pin_printed(tree, stops, plan, printed, :shown)
+  pinned = pin_printed(tree, stops, kept, printed, :nearest)
+  prove every figures: List<i128> {
+    if is_no_worse(printed, figures, pinned, :shown) { is_no_worse(printed, figures, kept, :shown) }
+  }
+
+  pinned
+}
+
+// What a printed figure's node may be pinned to. Pinning to the nearest figure comes second, since
+// it could take the room that a later one needs to stay as shown.
 type Aim = shown | nearest
 
 // Lists the stops on a walk that goes from the root down to each child in turn, and back up.
 fn tour(tree: Tree) -> List<Size> {
-  claim is_route(tree, result, 0) and every at in 0..tree.nodes.size { result.has(at) }
+  claim is_tour(tree, result)
 
   var stops: List<Size> = [0], at: Size = 0
   var unvisited: List<Size> = tree.nodes.map(node => node.children.size)
@@ -103,37 +212,43 @@ fn tour(tree: Tree) -> List<Size> {
   stops
 }
 
-// Narrows a plan to one figure for each rounded entry that has room for it when the tour gets
-// there.
-fn pin_printed(tree: Tree, stops: [Size], plan: [Range], aim: Aim) -> List<Range> {
-  proved require is_route(tree, stops, 0), every at in 0..tree.nodes.size { stops.has(at) }
+// Pins each node that has a printed figure, if it can meet the aim when the tour gets there.
+fn pin_printed(tree: Tree, stops: [Size], plan: [Range], printed: [Int?], aim: Aim) -> List<Range> {
+  proved require is_tour(tree, stops), printed.size == tree.nodes.size
   proved require is_plan(tree.nodes, plan), is_bounded(tree, plan)
   claim is_plan(tree.nodes, result) and is_bounded(tree, result) and is_narrower(result, plan)
-  claim if not tree.has_rounded_entry() { result == plan }
+  claim if has_no_figure(printed) { result == plan }
+  claim if aim == :nearest {
+    every at, shown in printed {
+      if shown is not none { result[at].high == result[at].low }
+    }
+  }
+
   claim every figures: List<i128> {
     if tree.agrees(figures)
         and is_in_plan(figures, plan)
-        and is_no_worse(tree, figures, result, aim) {
+        and is_no_worse(printed, figures, result, aim) {
       is_in_plan(figures, result)
-        and every at, node in tree.nodes { is_settled(node, result[at], figures[at], aim) }
+        and every at, shown in printed { is_settled(shown, result[at], figures[at], aim) }
     }
   }
 
   var walk = Walk.new(tree, plan)
-  walk.pin(tree, aim)
+  walk.pin(tree, printed, aim)
   for i in 1..stops.size {
     invariant walk.is_sound(tree) and walk.at == stops[i - 1] and is_narrower(walk.plan, plan)
+    invariant if aim == :nearest { walk.has_pinned(tree, printed, stops[..i]) }
     invariant every figures: List<i128> {
       if tree.agrees(figures)
           and is_in_plan(figures, plan)
-          and is_no_worse(tree, figures, walk.plan, aim) {
-        walk.allows(tree, figures) and walk.has_settled(tree, stops[..i], figures, aim)
+          and is_no_worse(printed, figures, walk.plan, aim) {
+        walk.allows(tree, figures) and walk.has_settled(tree, printed, stops[..i], figures, aim)
       }
     }
 
     if stops[i] > walk.at {
       walk.go_down(tree, stops[i])
-      walk.pin(tree, aim)
+      walk.pin(tree, printed, aim)
     } else {
       walk.go_up(tree)
     }
@@ -166,20 +281,25 @@ fn Walk.new(tree: Tree, plan: [Range]) -> Walk {
   Walk { at: 0, plan, sums, possible: plan }
 }
 
-fn Walk.pin(edit self, tree: Tree, aim: Aim) {
-  proved require @is_sound(tree), @can_share(tree, @possible[@at])
+fn Walk.pin(edit self, tree: Tree, printed: [Int?], aim: Aim) {
+  proved require @is_sound(tree), @can_share(tree, @possible[@at]), printed.size == tree.nodes.size
   claim @is_sound(tree) and @at == old @at and is_narrower(@plan, old @plan)
-  claim if not tree.has_rounded_entry() { @plan == old @plan }
+  claim if printed[@at] is none {
+    @plan == old @plan
+  } else if aim == :nearest {
+    @plan[@at].high == @plan[@at].low
+  }
+
   claim every figures: List<i128> {
-    if (old self).allows(tree, figures) and is_no_worse(tree, figures, @plan, aim) {
-      @allows(tree, figures) and is_settled(tree.nodes[@at], @plan[@at], figures[@at], aim)
+    if (old self).allows(tree, figures) and is_no_worse(printed, figures, @plan, aim) {
+      @allows(tree, figures) and is_settled(printed[@at], @plan[@at], figures[@at], aim)
     }
   }
 
-  :rounded(shown, _, _) = tree.nodes[@at].entry else return
+  shown = printed[@at] else return
   figure = @possible[@at].nearest_to(shown)
   if aim == :shown and figure != shown { return }
-  proof rounded_is_limited(tree.nodes[@at], figure)
+  proof bounded_parts_fit(tree, @plan, @at)
   @narrow(tree, Range { low: figure, high: figure })
 }
 
@@ -236,6 +356,7 @@ fn Walk.pass_up(edit self, tree: Tree) {
 fn Walk.narrow(edit self, tree: Tree, limit: Range) {
   proved require @is_sound(tree), overlap(limit, @possible[@at]), @can_share(tree, limit)
   proved require limit.ends_by(entry_limit * branch_size(tree, @at))
+  proved require limit.low <= max(entry_limit, @sums[@at].low)
   claim @is_sound(tree) and @at == old @at and @can_share(tree, @plan[@at])
   claim is_narrower(@plan, old @plan) and is_within(@plan[@at], limit)
   claim if is_within((old @plan)[@at], limit) { @plan == old @plan }
@@ -285,6 +406,28 @@ pub spec fn Tree.keeps_as_much(self, figures: [i128], other: [i128]) -> Bool {
 pub spec fn Tree.is_as_near(self, figures: [i128], other: [i128]) -> Bool {
   every at, node in @nodes {
     if node.entry is :rounded(shown, _, _) {
+      distance(figure_at(figures, at), shown) <= distance(figure_at(other, at), shown)
+    }
+  }
+}
+
+// Whether the two have the same figure for each rounded entry.
+pub spec fn Tree.rounds_alike(self, figures: [i128], other: [i128]) -> Bool {
+  every at, node in @nodes {
+    if node.entry is :rounded(..) { figure_at(figures, at) == figure_at(other, at) }
+  }
+}
+
+// These two say the same as a tree's, but of the printed figures that were set aside.
+pub spec fn Audit.keeps_as_much(self, figures: [i128], other: [i128]) -> Bool {
+  every at, printed in @printed_aside {
+    if printed is some(shown) and figure_at(other, at) == shown { figure_at(figures, at) == shown }
+  }
+}
+
+pub spec fn Audit.is_as_near(self, figures: [i128], other: [i128]) -> Bool {
+  every at, printed in @printed_aside {
+    if printed is some(shown) {
       distance(figure_at(figures, at), shown) <= distance(figure_at(other, at), shown)
     }
   }

@@ -27,24 +27,26 @@ spec fn is_narrower(plan: [Range], before: [Range]) -> Bool {
   plan.size == before.size and every at in 0..plan.size { is_within(plan[at], before[at]) }
 }
 
-// Whether the figures are as near to what was printed as the plan is, wherever it's met the aim.
-spec fn is_no_worse(tree: Tree, figures: [i128], plan: [Range], aim: Aim) -> Bool {
-  figures.size == tree.nodes.size
-    and plan.size == tree.nodes.size
-    and every at, node in tree.nodes {
-      if node.entry is :rounded(shown, _, _)
-          and plan[at].high == plan[at].low
-          and (aim == :nearest or plan[at].low == shown) {
-        distance(figures[at], shown) <= distance(plan[at].low, shown)
-      }
-    }
+spec fn has_no_figure(printed: [Int?]) -> Bool {
+  every shown in printed { shown is none }
 }
 
-// Whether the node has been pinned, if it's rounded and `figure` would meet the aim.
-spec fn is_settled(node: Node, planned: Range, figure: Int, aim: Aim) -> Bool {
-  if node.entry is :rounded(shown, _, _) and (aim == :nearest or figure == shown) {
-    planned.high == planned.low
+spec fn low_ends(plan: [Range]) -> [i128] { plan.map(range => range.low) }
+
+// Whether the figures are as near to what was printed as the plan is, wherever it's met the aim.
+spec fn is_no_worse(printed: [Int?], figures: [i128], plan: [Range], aim: Aim) -> Bool {
+  figures.size == printed.size and plan.size == printed.size and every at in 0..printed.size {
+    if printed[at] is some(shown)
+        and plan[at].high == plan[at].low
+        and (aim == :nearest or plan[at].low == shown) {
+      distance(figures[at], shown) <= distance(plan[at].low, shown)
+    }
   }
+}
+
+// Whether the node has been pinned, if it has a printed figure and `figure` would meet the aim.
+spec fn is_settled(printed: Int?, planned: Range, figure: Int, aim: Aim) -> Bool {
+  if printed is some(shown) and (aim == :nearest or figure == shown) { planned.high == planned.low }
 }
 
 // Whether nothing that the walk has worked out rules these figures out.
@@ -54,10 +56,27 @@ spec fn Walk.allows(self, tree: Tree, figures: [i128]) -> Bool {
   }
 }
 
-spec fn Walk.has_settled(self, tree: Tree, stops: [Size], figures: [i128], aim: Aim) -> Bool {
-  require @is_in(tree), figures.size == tree.nodes.size
+spec fn Walk.has_settled(
+  self,
+  tree: Tree,
+  printed: [Int?],
+  stops: [Size],
+  figures: [i128],
+  aim: Aim,
+) -> Bool {
+  require @is_in(tree), figures.size == tree.nodes.size, printed.size == figures.size
 
-  every at, node in tree.nodes {
-    if stops.has(at) or @is_inside(tree, at) { is_settled(node, @plan[at], figures[at], aim) }
+  every at, shown in printed {
+    if stops.has(at) or @is_inside(tree, at) { is_settled(shown, @plan[at], figures[at], aim) }
+  }
+}
+
+spec fn Walk.has_pinned(self, tree: Tree, printed: [Int?], stops: [Size]) -> Bool {
+  require @is_in(tree), printed.size == tree.nodes.size
+
+  every at, shown in printed {
+    if shown is not none and (stops.has(at) or @is_inside(tree, at)) {
+      @plan[at].high == @plan[at].low
+    }
   }
 }

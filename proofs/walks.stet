@@ -13,10 +13,16 @@ spec fn is_route(tree: Tree, stops: [Size], end: Int) -> Bool {
     }
 }
 
-// Whether the plan's ranges are small enough to be added up.
+spec fn is_tour(tree: Tree, stops: [Size]) -> Bool {
+  is_route(tree, stops, 0) and every at in 0..tree.nodes.size { stops.has(at) }
+}
+
+// Whether the plan's ranges are small enough to be added up. A node may be pinned to its low end,
+// so that's only larger than an entry can be if its children come to as much.
 spec fn is_bounded(tree: Tree, plan: [Range]) -> Bool {
   plan.size == tree.nodes.size
-    and every at in 0..plan.size { plan[at].ends_by(entry_limit * branch_size(tree, at)) }
+    and (every at in 0..plan.size { plan[at].ends_by(entry_limit * branch_size(tree, at)) })
+    and every at, node in tree.nodes { plan[at].low <= max(entry_limit, lows(node.children, plan)) }
 }
 
 proof fn below_is_bounded(tree: Tree, below: [Range]) {
@@ -33,17 +39,10 @@ proof fn bounded_parts_fit(tree: Tree, plan: [Range], at: Size) {
   claim lows(tree.nodes[at].children, plan) <= entry_limit * branch_size(tree, at)
   claim highs(tree.nodes[at].children, plan) <= entry_limit * branch_size(tree, at)
   claim unbounded(tree.nodes[at].children, plan) <= tree.nodes[at].children.size
-  claim sum_fits(tree.nodes[at].children, plan)
+  claim sum_fits(tree.nodes[at].children, plan) and branch_size(tree, at) >= 1
 
   parts_fit(tree, plan, tree.nodes[at].children)
   children_are_smaller(tree, at)
-}
-
-proof fn rounded_is_limited(node: Node, figure: i128) {
-  require node.entry is :rounded(..), node.stated.has(figure)
-  claim figure <= entry_limit
-
-  prove node.entry.allows(figure)
 }
 
 // Changing one node's range only changes its parent's sum, and by just that much.
@@ -121,6 +120,7 @@ spec fn Walk.is_sound(self, tree: Tree) -> Bool {
     and (every at, node in tree.nodes {
       if @is_inside(tree, at) {
         is_within(@possible[at], @plan[at])
+          and @possible[at].low <= max(entry_limit, @sums[at].low)
           and if node.parent is some(parent) {
             @sums[parent].leaves_room(@plan[at], @possible[at], @possible[parent])
           }

@@ -50,6 +50,7 @@ every_call='  var tree = Tree.new("Town", :rounded(1200, 100, :half_up))
 
   audit = tree.audit()
   Console.print("{audit} {audit.set_aside.size} {audit.solution.range(north)}")
+  Console.print("{audit.filling_as_printed()[north]}")
 
   solution = tree.solve() catch contradiction {
     Console.print("{contradiction} {contradiction.nodes().size}")

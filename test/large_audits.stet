@@ -1,5 +1,6 @@
 // Audits a large table with many misprints, and then trees of a million nodes in the shapes that
-// would take hours if an audit solved the tree again for each contradiction or each suspect.
+// would take hours if an audit solved the tree again for each contradiction or each suspect, or its
+// filling did for each figure that was set aside.
 import totals { Id, Tree }
 
 const size = 1_000_000
@@ -37,6 +38,12 @@ fn national_table() {
     check("{audit.solution.range(town)}" == "0 to 100", "a town's range")
   }
 
+  filling = audit.filling_as_printed()
+  check(
+    misprints.all(((district, town)) => filling[district] == 100 and filling[town] == 10),
+    "the filling",
+  )
+
   finding = """
     District is at most 100, but its parts come to at least 500, because Town is at least 500
       Town may be wrong, and would have to be 10
@@ -50,7 +57,18 @@ fn check_audit(shape: Str, tree: Tree, contradictions: Int, suspects: Int) {
   check(audit.findings.size == contradictions, "the contradictions of {shape}")
   check(audit.findings.sum(finding => finding.suspects.size) == suspects, "the suspects of {shape}")
   check("{audit}".count("\n") + 1 == contradictions + suspects, "the report of {shape}")
-  Console.print("{shape}: {Clock.monotonic() - started}")
+  audited = Clock.monotonic()
+  filling = audit.filling_as_printed()
+  Console.print("{shape}: {audited - started}, and {Clock.monotonic() - audited} to fill it in")
+
+  var moved = 0
+  for id in tree.ids() {
+    children = tree.children(id)
+    check(children.is_empty() or filling[id] == children.sum(child => filling[child]), "a sum")
+    if tree.entry(id) is :exact(shown) and filling[id] != shown { moved += 1 }
+  }
+
+  check(moved == contradictions, "that {shape} has one figure moved for each contradiction")
 }
 
 // The total is one more than its leaves can make up, so it and all of them are suspects.

@@ -199,7 +199,7 @@ test "with no rounded entry, the two fillings are the same" (seed: u64) {
   expect as_printed(tree) == tree.solve().filling().items
 }
 
-fn published(tree: Tree) -> List<i128> { tree.audit().solution.filling_as_printed().items }
+fn published(tree: Tree) -> List<i128> { tree.audit().filling_as_printed().items }
 
 test "an audit's filling changes two figures for two misprints" {
   tree = table_of(:exact(100), [
@@ -239,6 +239,38 @@ test "a total that no longer fits gives way to a part that does" {
 test "a bounded entry that was set aside has no say" {
   tree = table_of(:exact(100), [(0, :at_least(120)), (0, tens(30)), (0, :unknown)])
   expect published(tree) == [100, 70, 30, 0]
+}
+
+test "a figure that was set aside can be moved far past the largest Int" {
+  top = Int.max_value()
+  rows = List.filled(4, (0, Entry.exact(top)))
+  expect published(table_of(:exact(1), rows)) == [4 * i128(top), top, top, top, top]
+}
+
+test "README.md's way to list what an audit's filling changed" {
+  tree = table_of(:exact(100), [
+    (0, :at_least(120)),
+    (0, :exact(63)),
+    (0, :exact(4)),
+    (2, tens(30)),
+    (2, tens(30)),
+    (3, :exact(5)),
+  ])
+  filling = tree.audit().filling_as_printed()
+  changed = tree.ids().filter(id => match tree.entry(id) {
+    :exact(shown) | :rounded(shown, _, _) => filling[id] != shown
+    else => not tree.entry(id).range().has(filling[id])
+  })
+
+  expect filling.items == [100, 33, 63, 4, 30, 33, 4]
+  expect changed == [Id(1), Id(5), Id(6)]
+}
+
+test "later edits don't change an audit's filling" {
+  var tree = table_of(:exact(100), [(0, :exact(72)), (0, :exact(50))])
+  audit = tree.audit()
+  tree.set_entry(tree.root(), :exact(122))
+  expect audit.filling_as_printed().items == [100, 72, 28]
 }
 
 // Returns the exact and rounded entries among `ids` with their figures, in the order of a table.
