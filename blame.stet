@@ -127,7 +127,6 @@ fn follow(leads: [Lead], parts: [Size], edit pending: Heap<Lead>) {
   claim is_extended(leads, (old pending).items(), parts, pending.items())
 
   for done, part in parts {
-    invariant is_heap(pending.items(), is_blamed_before)
     invariant is_extended(leads, (old pending).items(), parts[..done], pending.items())
 
     pending.push(leads[part], is_blamed_before)

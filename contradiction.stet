@@ -40,6 +40,8 @@ fn contradiction_at(tree: Tree, below: [Range], leads: [Lead], at: Size) -> Cont
     total = Bound { node: Id(at), name: node.name, side: :high, value: high }
     parts = fewest_exceeding(tree, below, leads, at, high)
     proof cannot_all_hold(tree, total, parts)
+
+    // Without any one part, the rest are within the total.
     proof each_is_needed(tree, total, parts)
     return Contradiction { total, parts }
   }

@@ -168,12 +168,7 @@ fn keep_printed(tree: Tree, stops: [Size], plan: [Range], printed: [Int?]) -> Li
   }
 
   kept = pin_printed(tree, stops, plan, printed, :shown)
-  pinned = pin_printed(tree, stops, kept, printed, :nearest)
-  prove every figures: List<i128> {
-    if is_no_worse(printed, figures, pinned, :shown) { is_no_worse(printed, figures, kept, :shown) }
-  }
-
-  pinned
+  pin_printed(tree, stops, kept, printed, :nearest)
 }
 
 // What a printed figure's node may be pinned to. Pinning to the nearest figure comes second, since

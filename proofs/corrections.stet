@@ -83,8 +83,10 @@ proof fn is_in_one_branch(tree: Tree, node: Size, parent: Size, at: Size) {
     in_branch(tree, node, sibling) == 0
   }
 
-  // The node is in just one of the children's branches, and that one is taken.
+  // The node is in just one of the children's branches,
   branch_splits(tree, node, parent)
+
+  // and that one is taken.
   split_off(tree.nodes[parent].children, at, part => in_branch(tree, node, part))
 }
 

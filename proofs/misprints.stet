@@ -25,6 +25,7 @@ proof fn finds_something(tree: Tree, audit: Audit) {
   claim audit.findings.is_empty() == tree.can_be_filled()
 
   if audit.findings.is_empty() {
+    // Nothing was set aside, so a filling of the rest will do.
     same_sums(audit.solution.tree, tree)
     prove tree.agrees(fill(audit.solution.tree, audit.solution.below))
   }
@@ -44,10 +45,15 @@ proof fn one_misprint_is_caught(tree: Tree, audit: Audit, wrong: Id, figures: Li
   cites_the_wrong_entry(tree, found[0], Int(wrong), figures)
   cites_the_wrong_entry(tree, found[found.size - 1], Int(wrong), figures)
 
+  // That entry is set aside, so the true figures agree with the rest.
   same_sums(rest, tree)
   prove rest.agrees(figures)
+
+  // They also show that it's a suspect,
   prove tree.agrees_without(rest, found[0], wrong, figures)
   prove tree.can_do_without(rest, found[0], wrong)
+
+  // and no range leaves them out.
   prove every at, range in audit.solution.ranges { range.has(figures[at]) } by {
     range_holds_figure(audit.solution, figures, at)
   }

@@ -64,7 +64,7 @@ proof fn each_is_needed(tree: Tree, total: Bound, parts: [Bound]) {
     // Without all three steps, a caller's release may not find this proof.
     stated_values_fit(tree, parts, total.side.opposite())
     witness_fits(tree, parts, top)
-    all_can_hold(tree, parts, witness(tree, parts))
+    all_can_hold(tree, parts, witness(tree, parts))  // These are the figures that show it.
   }
 
   // Without a part, that part can be whatever brings the total to its bound.

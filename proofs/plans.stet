@@ -88,12 +88,12 @@ proof fn total_is_larger(parts: [Size], a: [i128], b: [i128], position: Size) {
   claim total_of(parts, a) < total_of(parts, b)
 }
 
-// If a child has room for more, the later ones are at their least, and have nothing to give it.
 proof fn greedy_favors_earlier(tree: Tree, plan: [Range], chosen: [i128], other: [i128]) {
   require is_in_plan(other, plan), tree.agrees(chosen), tree.agrees(other)
   require every node in tree.nodes { is_greedy(node.children, plan, chosen) }
   claim tree.favors_earlier_children(chosen, other)
 
+  // If a child has room for more, the later ones are at their least, and have nothing to give it.
   prove every at, node in tree.nodes {
     every position, child in node.children {
       if figure_at(other, child) > figure_at(chosen, child) and every i in 0..position {
@@ -103,6 +103,6 @@ proof fn greedy_favors_earlier(tree: Tree, plan: [Range], chosen: [i128], other:
       }
     }
   } by {
-    total_is_larger(node.children, chosen, other, position)
+    total_is_larger(node.children, chosen, other, position)  // So their parent has to be larger.
   }
 }
