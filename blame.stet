@@ -113,8 +113,24 @@ fn fewest_exceeding(
     }
   }
 
-  blamed.sort()
-  blamed.map(id => {
+  lower_bounds_of(tree, blamed)
+}
+
+// Returns what the nodes' entries say they're at least, in the order that they were added.
+fn lower_bounds_of(tree: Tree, take ids: List<Id>) -> List<Bound> {
+  proved require every id in ids { Int(id) < tree.nodes.size }
+  claim tree.states_all(result, :low) and is_in_node_order(result)
+  claim every bound in result {
+    (old ids).has(bound.node) and bound.value == stated_low(tree, bound.node)
+  }
+
+  claim value_of(result) == stated_lows(tree, old ids)
+  claim every figures: List<i128> {
+    cited_total(result, figures) == blamed_total(old ids, figures)
+  }
+
+  ids.sort()
+  ids.map(id => {
     Bound { node: id, name: tree.nodes[id].name, side: :low, value: tree.nodes[id].stated.low }
   })
 }
@@ -122,8 +138,10 @@ fn fewest_exceeding(
 // Adds the parts' leads to those that are pending.
 fn follow(leads: [Lead], parts: [Size], edit pending: Heap<Lead>) {
   proved require every part in parts { part < leads.size and Int(leads[part].branch) == part }
-  proved require is_heap(pending.items(), is_blamed_before)
-  claim is_heap(pending.items(), is_blamed_before)
+  claim if is_heap((old pending).items(), is_blamed_before) {
+    is_heap(pending.items(), is_blamed_before)
+  }
+
   claim is_extended(leads, (old pending).items(), parts, pending.items())
 
   for done, part in parts {
