@@ -45,8 +45,10 @@ proof fn one_misprint_is_caught(tree: Tree, audit: Audit, wrong: Id, figures: Li
   cites_the_wrong_entry(tree, found[0], Int(wrong), figures)
   cites_the_wrong_entry(tree, found[found.size - 1], Int(wrong), figures)
 
-  // That entry is set aside, so the true figures agree with the rest.
+  // That entry is set aside, and the sums are the same,
   same_sums(rest, tree)
+
+  // so the true figures agree with the rest.
   prove rest.agrees(figures)
 
   // They also show that it's a suspect,
