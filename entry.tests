@@ -16,6 +16,13 @@ test "an entry that makes no sense is refused" {
   expect Entry.rounded(1234, 100, :nearest).range() fails :not_a_multiple_of_unit
 }
 
+test "an entry with two faults is refused for just one" {
+  expect Entry.between(5, -1).range() fails :negative
+  expect Entry.rounded(-5, 0, :up).range() fails :negative
+  expect Entry.rounded(-7, 5, :up).range() fails :negative
+  expect Entry.rounded(7, -2, :up).range() fails :unit_not_positive
+}
+
 test "each message says what's wrong" {
   expect "{InvalidEntry.negative}" == "a figure can't be negative"
   expect "{InvalidEntry.low_above_high}" == "the lower bound is above the upper bound"

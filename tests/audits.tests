@@ -161,6 +161,37 @@ test "a correction can be larger than an Int" {
   expect corrections(tree.audit()) == [["All: {i128(top) * 3}"]]
 }
 
+test "setting a contradiction aside can hide another misprint" {
+  var tree = Tree.new("Country", :exact(100))
+  _ = tree.add(country, "North", :exact(60))
+  _ = tree.add(country, "South", :exact(45))
+  _ = tree.add(north, "Ash", :exact(25))
+  _ = tree.add(north, "Birch", :exact(350))
+  audit = tree.audit()
+  expect conflicting(audit) == [[north, birch]]
+  expect "{audit}" == """
+    North is at most 60, but its parts come to at least 350, because Birch is at least 350
+      No one entry accounts for it
+    """
+  expect audit.solution.known(north) == 55 and audit.solution.known(birch) == 30
+  expect audit.filling_as_printed().items == [100, 55, 45, 25, 30]
+}
+
+test "a contradiction's parts can be at different depths" {
+  var tree = Tree.new("Total", :exact(10))
+  a = tree.add(tree.root(), "A", :unknown)
+  b = tree.add(tree.root(), "B", :exact(6))
+  _ = tree.add(tree.root(), "C", :exact(3))
+  d = tree.add(a, "D", :exact(6))
+  _ = tree.add(a, "E", :exact(6))
+  audit = tree.audit()
+  expect conflicting(audit) == [[tree.root(), b, d]]
+  expect corrections(audit) == [["Total: 21"]]
+
+  // D comes before B in an indented table, so it gets what room there is.
+  expect audit.filling_as_printed().items == [10, 7, 0, 3, 1, 6]
+}
+
 fn expect_as_by_hand(tree: Tree) {
   audit = tree.audit()
   found = by_hand.contradictions(tree)

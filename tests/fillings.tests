@@ -33,6 +33,19 @@ test "of the fillings with the least total, it gives earlier nodes most" (small:
   expect tree.solve().filling().items == fillings.filter(figures => figures[0] == least).max()
 }
 
+test "a filling at a deep node's end keeps the totals above it as small as they can be" {
+  var tree = Tree.new("All", :between(10, 20))
+  north = tree.add(tree.root(), "North", :unknown)
+  _ = tree.add(tree.root(), "South", :between(2, 5))
+  harbor = tree.add(north, "Harbor", :unknown)
+  hills = tree.add(north, "Hills", :at_most(4))
+  solution = tree.solve()
+  expect "{solution.range(harbor)}" == "1 to 18"
+  expect solution.filling_at(harbor, :low)?.items == [10, 5, 5, 1, 4]
+  expect solution.filling_at(harbor, :high)?.items == [20, 18, 2, 18, 0]
+  expect solution.filling_at(hills, :low)?.items == [10, 5, 5, 5, 0]
+}
+
 test "no filling is at an end that doesn't exist" {
   tree = Tree.new("All", :at_least(5))
   expect tree.solve().filling_at(tree.root(), :high) is none

@@ -14,6 +14,22 @@ test "a line break in a name is printed as a space, and reads back as it was" {
     """
 }
 
+test "parts that share a name each get their own line in a report" {
+  var tree = Tree.new("Total", :exact(100))
+  _ = tree.add(tree.root(), "Other", :exact(30))
+  _ = tree.add(tree.root(), "Farms", :exact(20))
+  _ = tree.add(tree.root(), "Other", :exact(10))
+  audit = tree.audit()
+  expect audit.filling_as_printed().items == [100, 30, 20, 50]
+  expect "{audit}" == """
+    Total is at least 100, but its parts come to at most 60, because Other is at most 30, Farms is at most 20 and Other is at most 10
+      Total may be wrong, and would have to be 60
+      Other may be wrong, and would have to be 70
+      Farms may be wrong, and would have to be 60
+      Other may be wrong, and would have to be 50
+    """
+}
+
 table Piece | written: Str | printed: Str {
   letter    | "é"          | "é"
   space     | " "          | " "

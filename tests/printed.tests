@@ -117,6 +117,26 @@ test "a child's whole branch comes before a later child, whenever its nodes were
   expect as_printed(tree) == [63, 30, 33, 30]
 }
 
+test "a coarse total stays, even if most of its parts have to move" {
+  tree = table_of(:rounded(10_000, 1000, :half_up), List.filled(104, (0, tens(100))))
+  expect "{tree.solve().range(tree.root())}" == "9880 to 10499"
+  figures = as_printed(tree)
+  expect figures[0] == 10_000
+  expect figures[1..] == List.filled(24, i128(100)) + List.filled(80, i128(95))
+}
+
+test "a tree of one rounded node is published as it was printed" {
+  tree = table_of(:rounded(1300, 100, :half_even), [])
+  expect "{tree.solve().range(tree.root())}" == "1251 to 1349"
+  expect tree.solve().filling().items == [1251]
+  expect as_printed(tree) == [1300]
+
+  audit = tree.audit()
+  expect "{audit}" == "No contradictions"
+  expect audit.solution.filling_as_printed().items == [1300]
+  expect audit.filling_as_printed().items == [1300]
+}
+
 fn in_table_order(tree: Tree) -> List<Id> {
   var found = List<Id>(), waiting: List<Id> = [tree.root()]
   while waiting.pop() is some(id) {
