@@ -166,34 +166,6 @@ fn withdraw(edit tree: Tree, contradiction: Contradiction) {
   }
 }
 
-// Returns what a node could be, going only by the entries under it.
-fn range_of_parts(tree: Tree, below: [Range], at: Size) -> Range {
-  proved require at < tree.nodes.size, is_passed_up_from(tree.nodes, below, at + 1)
-  claim result.ends_by(total_limit)
-  claim if tree.nodes[at].children.is_empty() {
-    result.low == 0 and result.high is none
-  } else {
-    is_sum(result, tree.nodes[at].children, below)
-  }
-
-  parts = tree.nodes[at].children
-  proof children_fit(tree, below, at)
-  proof sum_is_a_range(parts, below)
-  if parts.is_empty() { Range { low: 0, high: none } } else { sum_of(parts, below).range() }
-}
-
-// Returns a node's range in `below`, or none if its entry doesn't fit those under it.
-fn passed_up(tree: Tree, below: [Range], at: Size) -> Range? {
-  proved require at < tree.nodes.size, is_passed_up_from(tree.nodes, below, at + 1)
-  claim if result is some(range) {
-    is_passed_up(tree.nodes[at], below, range)
-  } else {
-    not tree.nodes[at].children.is_empty() and conflicts(tree.nodes[at], below)
-  }
-
-  tree.nodes[at].stated.intersection(range_of_parts(tree, below, at))
-}
-
 // `nodes` has a contradiction's parts, and the nodes between them and its total, which is `top`.
 // They're in the order that they were added.
 type Paths { top: Size, nodes: List<Size> }

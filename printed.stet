@@ -249,7 +249,7 @@ fn pin_printed(tree: Tree, stops: [Size], plan: [Range], printed: [Int?], aim: A
     }
   }
 
-  walk.pass_up(tree)
+  walk.narrow_to_children(tree)
   take walk.plan
 }
 
@@ -325,14 +325,14 @@ fn Walk.go_up(edit self, tree: Tree) {
     if tree.agrees(figures) and (old self).allows(tree, figures) { @allows(tree, figures) }
   }
 
-  @pass_up(tree)
+  @narrow_to_children(tree)
   parent = tree.nodes[@at].parent else panic("a tour doesn't go above the root")
   proof split_ranges(tree.nodes[parent].children, @at, @plan)
   @at = parent
 }
 
 // Brings the node's ranges up to date with the pins under it.
-fn Walk.pass_up(edit self, tree: Tree) {
+fn Walk.narrow_to_children(edit self, tree: Tree) {
   proved require @is_sound(tree)
   claim @is_sound(tree) and @at == old @at and @can_share(tree, @plan[@at])
   claim is_narrower(@plan, old @plan) and if is_plan(tree.nodes, old @plan) { @plan == old @plan }

@@ -73,6 +73,7 @@ pub fn Solution.known(self, id: Id) -> i128? {
   if possible.high == possible.low { possible.low } else { none }
 }
 
+// Returns what each node could be, going only by its own entry and those under it.
 fn pass_up(tree: Tree) -> List<Range> fails Contradiction {
   claim if succeeds { is_passed_up_from(tree.nodes, result, 0) }
   claim if fails Contradiction(found) {
@@ -84,23 +85,44 @@ fn pass_up(tree: Tree) -> List<Range> fails Contradiction {
   var below = tree.nodes.map(node => node.stated)
   for at, node in reverse tree.nodes {
     invariant every earlier in 0..at { below[earlier] == tree.nodes[earlier].stated }
+    invariant is_passed_up_from(tree.nodes, below, at)
 
-    if node.children.is_empty() { continue }
-    spec before = below
-    proof children_fit(tree, below, at)
-    proof sum_is_a_range(node.children, below)
-    parts = sum_of(node.children, below).range()
-    below[at] = node.stated.intersection(parts)
+    if node.children.is_empty() { continue }  // This only saves time: a leaf has its range already.
+    range = passed_up(tree, below, at)
       else fail contradiction_at(tree, below, leads_from(tree, below, at + 1), at)
-
-    prove every later in at..tree.nodes.size {
-      is_passed_up(tree.nodes[later], below, below[later])
-    } by {
-      same_ranges(tree.nodes[later].children, before, below)
-    }
+    proof one_range_changes(tree, below, at, range)
+    below[at] = range
   }
 
   below
+}
+
+// Returns a node's range in `below`, or none if its entry doesn't fit those under it.
+fn passed_up(tree: Tree, below: [Range], at: Size) -> Range? {
+  proved require at < tree.nodes.size, is_passed_up_from(tree.nodes, below, at + 1)
+  claim if result is some(range) {
+    is_passed_up(tree.nodes[at], below, range)
+  } else {
+    not tree.nodes[at].children.is_empty() and conflicts(tree.nodes[at], below)
+  }
+
+  tree.nodes[at].stated.intersection(range_of_parts(tree, below, at))
+}
+
+// Returns what a node could be, going only by the entries under it.
+fn range_of_parts(tree: Tree, below: [Range], at: Size) -> Range {
+  proved require at < tree.nodes.size, is_passed_up_from(tree.nodes, below, at + 1)
+  claim result.ends_by(total_limit)
+  claim if tree.nodes[at].children.is_empty() {
+    result.low == 0 and result.high is none
+  } else {
+    is_sum(result, tree.nodes[at].children, below)
+  }
+
+  parts = tree.nodes[at].children
+  proof children_fit(tree, below, at)
+  proof sum_is_a_range(parts, below)
+  if parts.is_empty() { Range { low: 0, high: none } } else { sum_of(parts, below).range() }
 }
 
 fn sibling_sums(tree: Tree, below: [Range]) -> List<Range> {

@@ -30,25 +30,6 @@ spec fn is_passed_up_except(tree: Tree, below: [Range], top: Int, stale: [Size])
   }
 }
 
-// Giving one node its range can only spoil `below` for its parent.
-proof fn one_range_changes(tree: Tree, below: [Range], at: Size, range: Range) {
-  require at < tree.nodes.size,
-    below.size == tree.nodes.size,
-    is_passed_up(tree.nodes[at], below, range)
-
-  spec after = below.with_item_at(at, range)
-
-  claim every other in 0..below.size {
-    if other == at
-        or (tree.nodes[at].parent != other
-          and is_passed_up(tree.nodes[other], below, below[other])) {
-      is_passed_up(tree.nodes[other], after, after[other])
-    }
-  } by {
-    same_ranges(tree.nodes[other].children, below, after)
-  }
-}
-
 spec fn is_withdrawn(before: Tree, after: Tree, contradiction: Contradiction) -> Bool {
   after.has_shape_of(before) and every at, node in after.nodes {
     if contradiction.cites(at) { node.is_blank() } else { node.has_entry_of(before.nodes[at]) }

@@ -20,6 +20,25 @@ spec fn is_passed_up_from(nodes: [Node], below: [Range], start: Int) -> Bool {
   }
 }
 
+// Giving one node its range can only spoil `below` for its parent.
+proof fn one_range_changes(tree: Tree, below: [Range], at: Size, range: Range) {
+  require at < tree.nodes.size,
+    below.size == tree.nodes.size,
+    is_passed_up(tree.nodes[at], below, range)
+
+  spec after = below.with_item_at(at, range)
+
+  claim every other in 0..below.size {
+    if other == at
+        or (tree.nodes[at].parent != other
+          and is_passed_up(tree.nodes[other], below, below[other])) {
+      is_passed_up(tree.nodes[other], after, after[other])
+    }
+  } by {
+    same_ranges(tree.nodes[other].children, below, after)
+  }
+}
+
 spec fn are_sibling_sums(nodes: [Node], below: [Range], siblings: [Range]) -> Bool {
   require is_linked(nodes)
 
