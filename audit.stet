@@ -138,32 +138,13 @@ fn set_aside_one(
   claim are_leads_except(tree, below, leads, Int(contradiction.total.node), [])
 
   paths = paths_under(tree, contradiction)
-  withdraw(edit tree, contradiction)
+  replace_entries(edit tree, contradiction, source: none)
   proof below_is_a_plan(old tree, tree, below, contradiction)
   pass_up_along(tree, paths, edit below)
   update_leads_along(tree, below, paths, edit leads)
   range = range_of_parts(tree, below, paths.top)
   proof one_range_changes(tree, below, paths.top, range)
   below[paths.top] = range
-}
-
-fn withdraw(edit tree: Tree, contradiction: Contradiction) {
-  proved require contradiction.is_within(tree)
-  claim is_withdrawn(old tree, tree, contradiction)
-
-  ids = contradiction.nodes()
-  for done, id in ids {
-    invariant tree.has_shape_of(old tree)
-    invariant every at, node in tree.nodes {
-      if any i in 0..done { Int(ids[i]) == at } {
-        node.is_blank()
-      } else {
-        node.has_entry_of((old tree).nodes[at])
-      }
-    }
-
-    tree.set_entry(id, :unknown) catch _ { panic("an unknown entry is valid") }
-  }
 }
 
 // The claims above are written in terms of these definitions, which are never compiled.

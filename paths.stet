@@ -1,4 +1,4 @@
-// Redoes just the part of a tree that depends on a contradiction's entries.
+// Changes a contradiction's entries, and redoes just the part of the tree that depends on them.
 //
 // As far up as its total, changing those entries only changes `below` on the paths that lead from
 // its parts to that total.
@@ -45,6 +45,34 @@ fn paths_under(tree: Tree, contradiction: Contradiction) -> Paths {
   }
 
   Paths { top, nodes: seen.keys().sorted() }
+}
+
+// Makes a contradiction's entries what they are in `source`, or unknown if there's no source.
+fn replace_entries(edit tree: Tree, contradiction: Contradiction, source: read Tree?) {
+  proved require contradiction.is_within(tree)
+  proved require if source is some(given) { tree.has_shape_of(given) }
+  claim if source is some(given) {
+    is_put_back(old tree, tree, given, contradiction)
+  } else {
+    is_withdrawn(old tree, tree, contradiction)
+  }
+
+  ids = contradiction.nodes()
+  for done, id in ids {
+    invariant tree.has_shape_of(old tree)
+    invariant every at, node in tree.nodes {
+      if not any i in 0..done { Int(ids[i]) == at } {
+        node.has_entry_of((old tree).nodes[at])
+      } else if source is some(given) {
+        node.has_entry_of(given.nodes[at])
+      } else {
+        node.is_blank()
+      }
+    }
+
+    tree.nodes[id].stated = source?.nodes[id].stated else Range { low: 0, high: none }
+    tree.nodes[id].entry = source?.nodes[id].entry else :unknown
+  }
 }
 
 // Brings `below` up to date along the paths, after a change to entries that are on them.

@@ -35,7 +35,7 @@ fn findings_for(given: Tree, rest: Solution, contradictions: [Contradiction]) ->
     prove contradiction.is_within(trial)
     prove is_aside(given, rest.tree, contradiction)
     paths = paths_under(trial, contradiction)
-    put_back(edit trial, given, contradiction)
+    replace_entries(edit trial, contradiction, source: given)
     proof parts_have_returned(given, rest.tree, trial, contradiction)
     pass_up_along(trial, paths, edit below)
     prove is_trial(trial, below, rest, paths.top)
@@ -44,7 +44,7 @@ fn findings_for(given: Tree, rest: Solution, contradictions: [Contradiction]) ->
     proof holds_as_given(finding, trial, given, rest.tree)
     findings.push(finding)
 
-    withdraw(edit trial, contradiction)
+    replace_entries(edit trial, contradiction, source: none)
     for restored, at in paths.nodes {
       invariant below.size == rest.below.size and every other in 0..below.size {
         below[other] == rest.below[other] or paths.nodes[restored..].has(other)
@@ -55,24 +55,6 @@ fn findings_for(given: Tree, rest: Solution, contradictions: [Contradiction]) ->
   }
 
   findings
-}
-
-fn put_back(edit tree: Tree, given: Tree, contradiction: Contradiction) {
-  proved require contradiction.is_within(tree), tree.has_shape_of(given)
-  claim is_put_back(old tree, tree, given, contradiction)
-
-  ids = contradiction.nodes()
-  for done, id in ids {
-    invariant tree.has_shape_of(given)
-    invariant every at, node in tree.nodes {
-      node.has_entry_of(
-        if any i in 0..done { Int(ids[i]) == at } { given.nodes[at] } else { (old tree).nodes[at] }
-      )
-    }
-
-    tree.nodes[id].stated = given.nodes[id].stated
-    tree.nodes[id].entry = given.nodes[id].entry
-  }
 }
 
 // Finds the suspects of the contradiction that's been put back in `trial`.
