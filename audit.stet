@@ -80,9 +80,20 @@ pub fn Tree.audit(self) -> Audit {
   }
 
   findings = findings_for(self, solution, contradictions)
-  printed_aside =
-    @ids().map(id => if rest.entry(id) != @entry(id) { @entry(id).printed() } else { none })
+  printed_aside = printed_figures(self, set_aside)
   Audit { findings, set_aside, solution, printed_aside }
+}
+
+// Returns the printed figure of each node that's in `ids` and has one, and none for the others.
+fn printed_figures(tree: Tree, ids: [Id]) -> List<Int?> {
+  proved require every id in ids { Int(id) < tree.nodes.size }
+  claim result.size == tree.nodes.size and every at, node in tree.nodes {
+    result[at] == if ids.has(Id(at)) { node.entry.printed() } else { none }
+  }
+
+  var figures = List<Int?>.filled(tree.nodes.size, none)
+  for id in ids { figures[Int(id)] = tree.entry(id).printed() }
+  figures
 }
 
 // Returns the contradictions in the order of their totals, and what `pass_up` gives without them.
@@ -95,7 +106,7 @@ fn withdraw_contradictions(edit tree: Tree) -> (List<Contradiction>, List<Range>
 
   spec given = tree
   var below = tree.nodes.map(node => node.stated), found = List<Contradiction>()
-  var leads = leads_from(tree, below, tree.nodes.size)
+  var leads = placeholder_leads(tree)
   for at in reverse 0..tree.nodes.size {
     invariant tree.is_without(given, found) and is_passed_up_from(tree.nodes, below, at)
     invariant are_leads_except(tree, below, leads, at - 1, [])

@@ -35,12 +35,17 @@ fn lead_of(tree: Tree, below: [Range], leads: [Lead], at: Size) -> Lead {
   Lead { ..best, branch: Id(at) }
 }
 
+// Makes room for each node's lead. A pass up the tree has to set one before it's read.
+fn placeholder_leads(tree: Tree) -> List<Lead> {
+  List.filled(tree.nodes.size, Lead { branch: Id(0), node: Id(0), value: 0 })
+}
+
 // Returns the leads of the nodes from `start` on. The others are only placeholders.
 fn leads_from(tree: Tree, below: [Range], start: Size) -> List<Lead> {
   proved require start <= tree.nodes.size, is_passed_up_from(tree.nodes, below, start)
   claim are_leads_except(tree, below, result, start - 1, [])
 
-  var leads = List.filled(tree.nodes.size, Lead { branch: Id(0), node: Id(0), value: 0 })
+  var leads = placeholder_leads(tree)
   for at in reverse start..tree.nodes.size {
     invariant are_leads_except(tree, below, leads, at - 1, [])
 
