@@ -11,7 +11,7 @@ must not panic
 import ./entry { entry_limit }
 import ./range
 
-part sum, solve, fill, printed, explain, contradiction, blame, paths, audit, suspects
+part sum, solve, fill, printed, walk, explain, contradiction, blame, paths, audit, suspects
 part proofs/sums, proofs/branches, proofs/passes, proofs/limits, proofs/plans, proofs/bounds
 part proofs/witnesses
 part proofs/needed, proofs/leads
