@@ -1,4 +1,8 @@
 // Produces fillings that keep the figures that were printed.
+//
+// A printed figure is what an exact or a rounded entry shows. Any consistent filling has the exact
+// ones, so a solution only has to pin the rounded ones. An audit then pins those that it set aside,
+// of either kind.
 
 part of totals
 
@@ -10,7 +14,7 @@ part of totals
 pub fn Solution.filling_as_printed(self) -> Filling {
   claim @tree.agrees(result.items)
   claim every figures: List<i128> {
-    if @tree.agrees(figures) and @tree.keeps_printed(figures) { @tree.keeps_printed(result.items) }
+    if @tree.agrees(figures) and @tree.keeps_rounded(figures) { @tree.keeps_rounded(result.items) }
   }
 
   claim if not @tree.has_rounded_entry() { result.items == @filling().items }
@@ -32,7 +36,7 @@ pub fn Solution.filling_as_printed(self) -> Filling {
     }
   }
 
-  plan = @plan_as_printed(tour(@tree))
+  plan = @pin_rounded_entries(tour(@tree))
   items = fill(@tree, plan)
   prove every figures: List<i128> {
     if @tree.agrees(figures) and @tree.is_as_near(figures, items) {
@@ -81,8 +85,8 @@ pub fn Audit.filling_as_printed(self) -> Filling {
   }
 
   stops = tour(@solution.tree)
-  rounded = @solution.plan_as_printed(stops)
-  plan = keep_printed(@solution.tree, stops, rounded, @printed_aside)
+  rounded = @solution.pin_rounded_entries(stops)
+  plan = pin_every_figure(@solution.tree, stops, rounded, @printed_aside)
   items = fill(@solution.tree, plan)
   prove every figures: List<i128> {
     if tree.agrees(figures) and tree.rounds_alike(figures, items) { is_in_plan(figures, rounded) }
@@ -102,7 +106,7 @@ pub fn Audit.filling_as_printed(self) -> Filling {
 }
 
 // Narrows `below` to one figure for each rounded entry.
-fn Solution.plan_as_printed(self, stops: [Size]) -> List<Range> {
+fn Solution.pin_rounded_entries(self, stops: [Size]) -> List<Range> {
   proved require is_tour(@tree, stops)
   claim is_plan(@tree.nodes, result) and is_bounded(@tree, result)
   claim if not @tree.has_rounded_entry() { result == @below }
@@ -129,9 +133,9 @@ fn Solution.plan_as_printed(self, stops: [Size]) -> List<Range> {
     below_holds_figures(@tree, @below, figures)
   }
 
-  printed =
+  rounded =
     @tree.nodes.map(node => if node.entry is :rounded(shown, _, _) { some(shown) } else { none })
-  keep_printed(@tree, stops, @below, printed)
+  pin_every_figure(@tree, stops, @below, rounded)
 }
 
 // The claims above are written in terms of these definitions, which are never compiled.
@@ -141,13 +145,16 @@ pub spec fn Tree.has_rounded_entry(self) -> Bool {
 }
 
 // Whether each rounded entry has the figure that was shown.
-pub spec fn Tree.keeps_printed(self, figures: [i128]) -> Bool {
+pub spec fn Tree.keeps_rounded(self, figures: [i128]) -> Bool {
   every at, node in @nodes {
     if node.entry is :rounded(shown, _, _) { figure_at(figures, at) == shown }
   }
 }
 
-// Whether `figures` keeps each printed figure that `other` does.
+// Another name for `keeps_rounded`, which callers' claims may use.
+pub spec fn Tree.keeps_printed(self, figures: [i128]) -> Bool { @keeps_rounded(figures) }
+
+// Whether `figures` keeps each rounded entry's figure that `other` does.
 pub spec fn Tree.keeps_as_much(self, figures: [i128], other: [i128]) -> Bool {
   every at, node in @nodes {
     if node.entry is :rounded(shown, _, _) and figure_at(other, at) == shown {
@@ -156,7 +163,7 @@ pub spec fn Tree.keeps_as_much(self, figures: [i128], other: [i128]) -> Bool {
   }
 }
 
-// Whether `figures` is at least as near to each printed figure as `other` is.
+// Whether `figures` is at least as near to each rounded entry's figure as `other` is.
 pub spec fn Tree.is_as_near(self, figures: [i128], other: [i128]) -> Bool {
   every at, node in @nodes {
     if node.entry is :rounded(shown, _, _) {

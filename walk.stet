@@ -7,8 +7,9 @@
 
 part of totals
 
-// Narrows a plan to one figure for each node that has a printed one.
-fn keep_printed(tree: Tree, stops: [Size], plan: [Range], printed: [Int?]) -> List<Range> {
+// Narrows a plan to one figure for each node that has one in `printed`. The first walk pins those
+// that can stay as shown, and the second pins the rest as near as they can be.
+fn pin_every_figure(tree: Tree, stops: [Size], plan: [Range], printed: [Int?]) -> List<Range> {
   proved require is_tour(tree, stops), printed.size == tree.nodes.size
   proved require is_plan(tree.nodes, plan), is_bounded(tree, plan)
   claim is_plan(tree.nodes, result) and is_bounded(tree, result) and is_narrower(result, plan)
@@ -35,8 +36,8 @@ fn keep_printed(tree: Tree, stops: [Size], plan: [Range], printed: [Int?]) -> Li
     }
   }
 
-  kept = pin_printed(tree, stops, plan, printed, :shown)
-  pin_printed(tree, stops, kept, printed, :nearest)
+  kept = pin_in_one_walk(tree, stops, plan, printed, :shown)
+  pin_in_one_walk(tree, stops, kept, printed, :nearest)
 }
 
 // What a printed figure's node may be pinned to. Pinning to the nearest figure comes second, since
@@ -76,7 +77,13 @@ fn tour(tree: Tree) -> List<Size> {
 }
 
 // Pins each node that has a printed figure, if it can meet the aim when the tour gets there.
-fn pin_printed(tree: Tree, stops: [Size], plan: [Range], printed: [Int?], aim: Aim) -> List<Range> {
+fn pin_in_one_walk(
+  tree: Tree,
+  stops: [Size],
+  plan: [Range],
+  printed: [Int?],
+  aim: Aim,
+) -> List<Range> {
   proved require is_tour(tree, stops), printed.size == tree.nodes.size
   proved require is_plan(tree.nodes, plan), is_bounded(tree, plan)
   claim is_plan(tree.nodes, result) and is_bounded(tree, result) and is_narrower(result, plan)
