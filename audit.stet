@@ -193,14 +193,6 @@ pub spec fn Audit.catches(self, wrong: Id, figures: [i128]) -> Bool {
     }
 }
 
-// Whether all that `solve` claims of a contradiction is true of this one, in this tree.
-pub spec fn Contradiction.is_isolated_in(self, tree: Tree) -> Bool {
-  @is_real(tree)
-    and tree.needs_each(@cited())
-    and is_in_node_order(@parts)
-    and @has_parts_under_total(tree)
-}
-
 // Whether the contradictions are in the order of their totals, and no two share an entry.
 pub spec fn are_separate(found: [Contradiction]) -> Bool {
   every j in 0..found.size {

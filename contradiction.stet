@@ -30,8 +30,7 @@ fn contradiction_at(tree: Tree, below: [Range], leads: [Lead], at: Size) -> Cont
   proved require at < tree.nodes.size, not tree.nodes[at].children.is_empty()
   proved require is_passed_up_from(tree.nodes, below, at + 1), conflicts(tree.nodes[at], below)
   proved require are_leads_except(tree, below, leads, at, [])
-  claim result.is_real(tree) and tree.needs_each(result.cited())
-  claim is_in_node_order(result.parts) and result.has_parts_under_total(tree)
+  claim result.is_isolated_in(tree)
   claim Int(result.total.node) == at and all_restrict(result.cited())
 
   node = tree.nodes[at]
@@ -52,6 +51,17 @@ fn contradiction_at(tree: Tree, below: [Range], leads: [Lead], at: Size) -> Cont
   proof cannot_all_hold(tree, total, parts)  // It's the same argument, with the sides swapped.
   proof each_is_needed(tree, total, parts)
   Contradiction { total, parts }
+}
+
+// The claims above are written in terms of these definitions, which are never compiled.
+
+// Whether its entries can't all hold in this tree, though the rest could without any one, and its
+// parts are in order and under its total.
+pub spec fn Contradiction.is_isolated_in(self, tree: Tree) -> Bool {
+  @is_real(tree)
+    and tree.needs_each(@cited())
+    and is_in_node_order(@parts)
+    and @has_parts_under_total(tree)
 }
 
 // Whether the bounds are what the entries say, and no figures that add up agree with those entries.

@@ -24,11 +24,7 @@ pub type Solution {
 // agrees with every entry.
 pub fn Tree.solve(self) -> Solution fails Contradiction {
   claim if succeeds { identical(result.tree, self) }
-  claim if fails Contradiction(found) {
-    found.is_real(self) and @needs_each(found.cited()) and is_in_node_order(found.parts)
-  }
-
-  claim if fails Contradiction(found) { found.has_parts_under_total(self) }
+  claim if fails Contradiction(found) { found.is_isolated_in(self) }
 
   // A tree that can be filled in is never refused.
   claim if fails {
@@ -76,11 +72,7 @@ pub fn Solution.known(self, id: Id) -> i128? {
 // Returns what each node could be, going only by its own entry and those under it.
 fn pass_up(tree: Tree) -> List<Range> fails Contradiction {
   claim if succeeds { is_passed_up_from(tree.nodes, result, 0) }
-  claim if fails Contradiction(found) {
-    found.is_real(tree) and tree.needs_each(found.cited()) and is_in_node_order(found.parts)
-  }
-
-  claim if fails Contradiction(found) { found.has_parts_under_total(tree) }
+  claim if fails Contradiction(found) { found.is_isolated_in(tree) }
 
   var below = tree.nodes.map(node => node.stated)
   for at, node in reverse tree.nodes {
