@@ -75,8 +75,8 @@ pub fn Tree.audit(self) -> Audit {
   (contradictions, below) = withdraw_contradictions(edit rest)
   set_aside = @ids().filter(id => rest.entry(id) != @entry(id))
   solution = solution_from(rest, below)
-  prove every one in contradictions { one.is_within(solution.tree) } by {
-    is_within_same_shape(solution.tree, self, one)
+  prove every one in contradictions { one.is_in(solution.tree) } by {
+    is_in_same_shape(solution.tree, self, one)
   }
 
   findings = findings_for(self, solution, contradictions)
@@ -120,7 +120,7 @@ fn withdraw_contradictions(edit tree: Tree) -> (List<Contradiction>, List<Range>
     } else {
       contradiction = contradiction_at(tree, below, leads, at)
       spec before = tree
-      proof is_within_same_shape(tree, tree, contradiction)
+      proof is_in_same_shape(tree, tree, contradiction)
       set_aside_one(edit tree, edit below, edit leads, contradiction)
       proof one_more_is_aside(given, before, tree, found, contradiction)
       found.push(contradiction)
@@ -140,7 +140,7 @@ fn set_aside_one(
   edit leads: List<Lead>,
   contradiction: Contradiction,
 ) {
-  proved require contradiction.is_within(tree)
+  proved require contradiction.is_in(tree)
   proved require is_passed_up_from(tree.nodes, below, Int(contradiction.total.node) + 1)
   proved require are_leads_except(tree, below, leads, Int(contradiction.total.node), [])
   claim is_withdrawn(old tree, tree, contradiction)

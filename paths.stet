@@ -10,7 +10,7 @@ part of totals
 type Paths { top: Size, nodes: List<Size> }
 
 fn paths_under(tree: Tree, contradiction: Contradiction) -> Paths {
-  proved require contradiction.is_within(tree)
+  proved require contradiction.is_in(tree)
   claim result.top == Int(contradiction.total.node) and result.are_in(tree)
   claim every part in contradiction.parts { result.nodes.has(Int(part.node)) }
 
@@ -49,7 +49,7 @@ fn paths_under(tree: Tree, contradiction: Contradiction) -> Paths {
 
 // Makes a contradiction's entries what they are in `source`, or unknown if there's no source.
 fn replace_entries(edit tree: Tree, contradiction: Contradiction, source: read Tree?) {
-  proved require contradiction.is_within(tree)
+  proved require contradiction.is_in(tree)
   proved require if source is some(given) { tree.has_shape_of(given) }
   claim if source is some(given) {
     is_put_back(old tree, tree, given, contradiction)

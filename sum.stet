@@ -40,7 +40,7 @@ fn Sum.without(self, part: Range) -> Sum {
 
 fn Sum.plus(self, part: Range) -> Sum {
   proved require @low <= total_limit, @finite_high <= total_limit, part.ends_by(total_limit)
-  proved require @unbounded <= 1 << 48
+  proved require @unbounded <= list_limit
 
   Sum {
     low: @low + part.low,

@@ -20,7 +20,7 @@ Suspect is Shown {
 fn findings_for(given: Tree, rest: Solution, contradictions: [Contradiction]) -> List<Finding> {
   proved require rest.tree.is_without(given, contradictions)
   proved require every one in contradictions {
-    one.is_within(rest.tree) and parts_can_return(given, rest.tree, one)
+    one.is_in(rest.tree) and parts_can_return(given, rest.tree, one)
   }
 
   claim result.map(finding => finding.contradiction) == contradictions
@@ -32,7 +32,7 @@ fn findings_for(given: Tree, rest: Solution, contradictions: [Contradiction]) ->
   for contradiction in contradictions {
     invariant is_same(trial, rest.tree) and below == rest.below
 
-    prove contradiction.is_within(trial)
+    prove contradiction.is_in(trial)
     prove is_aside(given, rest.tree, contradiction)
     paths = paths_under(trial, contradiction)
     replace_entries(edit trial, contradiction, source: given)

@@ -3,7 +3,7 @@
 part of totals
 
 // Whether the contradiction's total is in the tree, with its parts under it.
-spec fn Contradiction.is_within(self, tree: Tree) -> Bool {
+spec fn Contradiction.is_in(self, tree: Tree) -> Bool {
   Int(@total.node) < tree.nodes.size
     and @has_parts_under_total(tree)
     and every part in @parts { @total.node < part.node and Int(part.node) < tree.nodes.size }
@@ -118,7 +118,7 @@ proof fn below_is_a_plan(
   below: List<Range>,
   contradiction: Contradiction,
 ) {
-  require contradiction.is_within(before), is_withdrawn(before, after, contradiction)
+  require contradiction.is_in(before), is_withdrawn(before, after, contradiction)
   require is_passed_up_from(before.nodes, below, Int(contradiction.total.node) + 1)
   claim has_plan_under(after, Int(contradiction.total.node))
     and parts_can_return(before, after, contradiction)
@@ -129,9 +129,9 @@ proof fn same_sums(a: Tree, b: Tree) {
   claim every figures: List<i128> { a.adds_up(figures) == b.adds_up(figures) }
 }
 
-proof fn is_within_same_shape(a: Tree, b: Tree, contradiction: Contradiction) {
+proof fn is_in_same_shape(a: Tree, b: Tree, contradiction: Contradiction) {
   require a.has_shape_of(b), contradiction.is_isolated_in(b)
-  claim contradiction.is_within(a)
+  claim contradiction.is_in(a)
 
   prove every part in contradiction.parts {
     contradiction.total.node < part.node

@@ -42,7 +42,7 @@ spec fn conflicts(node: Node, below: [Range]) -> Bool {
 
 proof fn cannot_all_hold(tree: Tree, total: Bound, parts: List<Bound>) {
   require tree.states_all([total], total.side), tree.states_all(parts, total.side.opposite())
-  require not total.side.admits(total.value, value_of(parts)), parts.size <= 1 << 48
+  require not total.side.admits(total.value, value_of(parts)), parts.size <= list_limit
   require every figures: List<i128> {
     if tree.adds_up(figures) {
       accounts_for(

@@ -5,6 +5,10 @@ part of totals
 // No finite end of any range is larger than this, which is 2^96.
 const total_limit: i128 = entry_limit * max_size
 
+// The most items that a list has room for, and so the most parts that code can count or cite. A
+// list in a proof has no limit, so a lemma has to ask for this one.
+const list_limit = 1 << 48
+
 // Whether the parts' ranges can be added up.
 spec fn sum_fits(parts: [Size], ranges: [Range]) -> Bool {
   (every part in parts { part < ranges.size })

@@ -2,6 +2,9 @@
 
 part of totals
 
+// More than any list of stated bounds adds up to, with room in an i128 for as much again.
+const witness_limit: i128 = 1 << 120
+
 // Gives one of the bounds' nodes another value.
 spec fn moved(bounds: [Bound], one: Size, value: i128) -> [Bound] {
   require one < bounds.size
@@ -14,21 +17,21 @@ spec fn are_parts_of(tree: Tree, parts: [Bound], side: Side, top: Int) -> Bool {
   0 <= top < tree.nodes.size
     and tree.states_all(parts, side)
     and are_apart_under(tree, parts, top)
-    and parts.size <= 1 << 48
+    and parts.size <= list_limit
 }
 
 proof fn stated_values_fit(tree: Tree, bounds: [Bound], side: Side) {
-  require tree.states_all(bounds, side), bounds.size <= 1 << 48
+  require tree.states_all(bounds, side), bounds.size <= list_limit
   claim every bound in bounds { 0 <= bound.value <= entry_limit }
   claim every bound in bounds { tree.entry(bound.node).allows(bound.value) }
-  claim 0 <= value_of(bounds) <= entry_limit * (1 << 48)
+  claim 0 <= value_of(bounds) <= entry_limit * list_limit
 
   sum_bounds(bounds, bound => bound.value, 0, entry_limit)
 }
 
 // One part can have any value, while the others are at their bounds.
 proof fn one_can_move(tree: Tree, parts: [Bound], side: Side, top: Size, one: Size, value: i128) {
-  require are_parts_of(tree, parts, side, top), one < parts.size, 0 <= value <= 1 << 120
+  require are_parts_of(tree, parts, side, top), one < parts.size, 0 <= value <= witness_limit
   claim can_be_poured(tree, moved(parts, one, value))
 
   spec figures = witness(tree, moved(parts, one, value))
@@ -136,7 +139,7 @@ spec fn shares_past(bound: Bound, others: [Bound]) -> [Bound] {
 proof fn node_can_pass(tree: Tree, bound: Bound, others: [Bound], top: Size) {
   require top < tree.nodes.size, are_apart_under(tree, others + [bound], top)
   require Int(bound.node) < tree.nodes.size, 0 <= bound.value <= entry_limit, all_restrict([bound])
-  require can_be_poured(tree, others), value_of(others) <= 1 << 120
+  require can_be_poured(tree, others), value_of(others) <= witness_limit
   claim can_be_poured(tree, shares_past(bound, others))
 
   spec figures = witness(tree, shares_past(bound, others))
@@ -154,7 +157,7 @@ proof fn remainder_needs_each(tree: Tree, bound: Bound, total: Bound, others: [B
   require Int(bound.node) < tree.nodes.size,
     are_apart_under(tree, others + [bound], Int(total.node))
   require 0 <= bound.value == total.value - value_of(others)
-  require all_restrict([bound]), all_restrict(others), others.size <= 1 << 48
+  require all_restrict([bound]), all_restrict(others), others.size <= list_limit
   claim tree.needs_each_for(bound, [total] + others)
 
   top = Int(total.node)

@@ -3,6 +3,7 @@
 
 part of totals
 
+// Whether every value in `inner` is in `outer`.
 spec fn is_within(inner: Range, outer: Range) -> Bool {
   inner.low >= outer.low and if outer.high is some(top) { inner.high is some(high) and high <= top }
 }

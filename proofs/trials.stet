@@ -8,7 +8,7 @@ spec fn is_same(a: Tree, b: Tree) -> Bool {
 
 // Whether `rest` is `given` without the contradiction's entries, and perhaps without others.
 spec fn is_aside(given: Tree, rest: Tree, contradiction: Contradiction) -> Bool {
-  rest.has_shape_of(given) and contradiction.is_within(rest) and every at, node in rest.nodes {
+  rest.has_shape_of(given) and contradiction.is_in(rest) and every at, node in rest.nodes {
     if contradiction.cites(at) { node.is_blank() }
   }
 }
@@ -52,7 +52,7 @@ spec fn is_trial_of(
         node.has_entry_of(trial.nodes[at])
       }
     }
-    and contradiction.is_within(trial)
+    and contradiction.is_in(trial)
 }
 
 // A finding only depends on its contradiction's entries, which the trial has as they were given.
