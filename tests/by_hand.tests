@@ -1,6 +1,7 @@
-// A slow audit that's written from the ticket's words. It solves the whole tree at every step, and
-// calls none of the audit's code.
+// A slow audit, and slow fillings for publishing, which follow README.md's rules to the letter.
+// They solve the whole tree at every step, and call none of the code that they check.
 import totals { Contradiction, Id, Suspect, Tree }
+import ./model
 
 pub fn without(tree: Tree, ids: [Id]) -> Tree {
   var blanked = copy tree
@@ -32,4 +33,23 @@ pub fn suspects(tree: Tree, found: [Contradiction], one: Contradiction) -> List<
     solution = without(put_back, [id]).solve() catch _ { return none }
     Suspect { node: id, name: tree.name(id), correction: solution.range(id) }
   })
+}
+
+// Makes the printed figures exact one at a time, and solves the whole tree for each.
+pub fn with_pins(tree: Tree, printed: [(Id, Int)]) -> Tree {
+  var pinned = copy tree
+  for (id, shown) in printed {
+    if pinned.solve().range(id).has(shown) { pinned.set_entry(id, :exact(shown)) }
+  }
+
+  for (id, shown) in printed {
+    range = pinned.solve().range(id)
+    pinned.set_entry(id, :exact(Int(min(max(shown, range.low), range.high else i128.max_value()))))
+  }
+
+  pinned
+}
+
+pub fn filling_as_printed(tree: Tree) -> List<i128> {
+  with_pins(tree, model.rounded_figures(tree)).solve().filling().items
 }

@@ -28,9 +28,8 @@ test "a total with no upper limit is still as small as it can be" {
 
 test "of the fillings with the least total, it gives earlier nodes most" (small: SmallTree) {
   tree = small.build()
-  fillings = model.all_fillings(tree)
-  least = fillings.map(figures => figures[0]).min() else return
-  expect tree.solve().filling().items == fillings.filter(figures => figures[0] == least).max()
+  picked = model.first_of(model.all_fillings(tree)) else return
+  expect tree.solve().filling().items == picked
 }
 
 test "a filling at a deep node's end keeps the totals above it as small as they can be" {

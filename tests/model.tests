@@ -68,6 +68,51 @@ pub fn is_unbounded(tree: Tree, fillings: [List<i128>], id: Id) -> Bool {
   children.any(child => is_unbounded(tree, fillings, child))
 }
 
+fn in_table_order(tree: Tree) -> List<Id> {
+  var found = List<Id>(), waiting: List<Id> = [tree.root()]
+  while waiting.pop() is some(id) {
+    found.push(id)
+    waiting.append(tree.children(id).reversed())
+  }
+
+  found
+}
+
+// Returns the exact and rounded entries among `ids` with their figures, in the order of an indented
+// table.
+pub fn printed_figures(tree: Tree, ids: [Id]) -> List<(Id, Int)> {
+  in_table_order(tree).filter(id => ids.has(id)).filter_map(id => match tree.entry(id) {
+    :exact(shown) | :rounded(shown, _, _) => (id, shown)
+    else => none
+  })
+}
+
+pub fn rounded_figures(tree: Tree) -> List<(Id, Int)> {
+  printed_figures(tree, tree.ids().filter(id => tree.entry(id) is :rounded(..)))
+}
+
+// Keeps the fillings that have each figure in turn, if any do, and then those that are nearest.
+pub fn best_for(printed: [(Id, Int)], candidates: [List<i128>]) -> List<List<i128>> {
+  var fillings = copy candidates
+  for (id, shown) in printed {
+    keeping = fillings.filter(figures => figures[Int(id)] == shown)
+    if not keeping.is_empty() { fillings = keeping }
+  }
+
+  for (id, shown) in printed {
+    nearest = fillings.min_by(figures => (figures[Int(id)] - shown).abs())?.get(Int(id))
+    fillings = fillings.filter(figures => figures[Int(id)] == nearest)
+  }
+
+  fillings
+}
+
+// Of the fillings with the least total, returns the one that favors earlier children.
+pub fn first_of(fillings: [List<i128>]) -> List<i128>? {
+  least = try fillings.map(figures => figures[0]).min()
+  fillings.filter(figures => figures[0] == least).max()
+}
+
 pub type Small = Int where 0 <= it <= 4
 
 pub type SmallEntry =

@@ -137,85 +137,28 @@ test "a tree of one rounded node is published as it was printed" {
   expect audit.filling_as_printed().items == [1300]
 }
 
-fn in_table_order(tree: Tree) -> List<Id> {
-  var found = List<Id>(), waiting: List<Id> = [tree.root()]
-  while waiting.pop() is some(id) {
-    found.push(id)
-    waiting.append(tree.children(id).reversed())
-  }
-
-  found
-}
-
-// Returns each rounded node with its printed figure, in the order of an indented table.
-fn printed_figures(tree: Tree) -> List<(Id, Int)> {
-  in_table_order(tree).filter_map(id => {
-    if tree.entry(id) is :rounded(shown, _, _) { (id, shown) } else { none }
-  })
-}
-
-// Keeps the fillings that have each figure in turn, if any do, and then those that are nearest.
-fn best_for(printed: [(Id, Int)], candidates: [List<i128>]) -> List<List<i128>> {
-  var fillings = copy candidates
-  for (id, shown) in printed {
-    keeping = fillings.filter(figures => figures[Int(id)] == shown)
-    if not keeping.is_empty() { fillings = keeping }
-  }
-
-  for (id, shown) in printed {
-    nearest = fillings.min_by(figures => (figures[Int(id)] - shown).abs())?.get(Int(id))
-    fillings = fillings.filter(figures => figures[Int(id)] == nearest)
-  }
-
-  fillings
-}
-
-// Of the fillings with the least total, returns the one that favors earlier children.
-fn first_of(fillings: [List<i128>]) -> List<i128>? {
-  least = try fillings.map(figures => figures[0]).min()
-  fillings.filter(figures => figures[0] == least).max()
-}
-
 test "a small tree's filling is the one that a search of every filling picks" (small: SmallTree) {
   tree = small.build()
-  picked = first_of(best_for(printed_figures(tree), model.all_fillings(tree))) else return
+  best = model.best_for(model.rounded_figures(tree), model.all_fillings(tree))
+  picked = model.first_of(best) else return
   expect as_printed(tree) == picked
-}
-
-// Makes the printed figures exact one at a time, and solves the whole tree for each.
-fn pinned_by_hand(tree: Tree, printed: [(Id, Int)]) -> Tree {
-  var pinned = copy tree
-  for (id, shown) in printed {
-    if pinned.solve().range(id).has(shown) { pinned.set_entry(id, :exact(shown)) }
-  }
-
-  for (id, shown) in printed {
-    range = pinned.solve().range(id)
-    pinned.set_entry(id, :exact(Int(min(max(shown, range.low), range.high else i128.max_value()))))
-  }
-
-  pinned
-}
-
-fn filled_by_hand(tree: Tree) -> List<i128> {
-  pinned_by_hand(tree, printed_figures(tree)).solve().filling().items
 }
 
 test "a larger tree's filling is consistent, and is the one made by hand" (seed: u64) {
   tree = planted.plant(seed).tree
   expect model.agrees(tree, as_printed(tree))
-  expect as_printed(tree) == filled_by_hand(tree)
+  expect as_printed(tree) == by_hand.filling_as_printed(tree)
 }
 
 test "so is an audit's" (seed: u64) {
   rest = planted.misprinted(seed).audit().solution
   expect model.agrees(rest.tree, rest.filling_as_printed().items)
-  expect rest.filling_as_printed().items == filled_by_hand(rest.tree)
+  expect rest.filling_as_printed().items == by_hand.filling_as_printed(rest.tree)
 }
 
 test "with no rounded entry, the two fillings are the same" (seed: u64) {
   var tree = planted.plant(seed).tree
-  for (id, _) in printed_figures(tree) { tree.set_entry(id, :unknown) }
+  for (id, _) in model.rounded_figures(tree) { tree.set_entry(id, :unknown) }
   expect as_printed(tree) == tree.solve().filling().items
 }
 
@@ -293,27 +236,21 @@ test "later edits don't change an audit's filling" {
   expect audit.filling_as_printed().items == [100, 72, 28]
 }
 
-// Returns the exact and rounded entries among `ids` with their figures, in the order of a table.
-fn figures_of(tree: Tree, ids: [Id]) -> List<(Id, Int)> {
-  in_table_order(tree).filter(id => ids.has(id)).filter_map(id => match tree.entry(id) {
-    :exact(shown) | :rounded(shown, _, _) => (id, shown)
-    else => none
-  })
-}
-
 test "a small audit's filling is the one that a search of every filling picks" (small: SmallTree) {
   tree = small.build()
   aside = by_hand.entries_of(by_hand.contradictions(tree))
   rest = by_hand.without(tree, aside)
-  fillings = best_for(printed_figures(rest), model.all_fillings(rest))
-  expect published(tree) == first_of(best_for(figures_of(tree, aside), fillings))
+  fillings = model.best_for(model.rounded_figures(rest), model.all_fillings(rest))
+  best = model.best_for(model.printed_figures(tree, aside), fillings)
+  expect published(tree) == model.first_of(best)
 }
 
 test "a larger audit's filling is the one made by hand" (seed: u64) {
   tree = planted.misprinted(seed)
   aside = by_hand.entries_of(by_hand.contradictions(tree))
   rest = by_hand.without(tree, aside)
-  pinned = pinned_by_hand(pinned_by_hand(rest, printed_figures(rest)), figures_of(tree, aside))
+  rounded = by_hand.with_pins(rest, model.rounded_figures(rest))
+  pinned = by_hand.with_pins(rounded, model.printed_figures(tree, aside))
   expect model.agrees(rest, published(tree))
   expect published(tree) == pinned.solve().filling().items
 }
@@ -321,7 +258,7 @@ test "a larger audit's filling is the one made by hand" (seed: u64) {
 test "no figure that an audit's filling changes could simply have been left alone" (seed: u64) {
   tree = planted.misprinted(seed)
   figures = published(tree)
-  printed = figures_of(tree, tree.ids())
+  printed = model.printed_figures(tree, tree.ids())
 
   // This has the entries that the filling still shows, and what it gives the rounded ones that
   // hold.
