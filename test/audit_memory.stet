@@ -1,7 +1,8 @@
 // Checks the peak memory of audits that have many contradictions stacked over one branch.
 import totals { Tree }
 import unix { Process }
-import ./stacks { check }
+import ./checks { check }
+import ./stacks
 
 // Returns the most bytes that this program has used so far.
 fn peak_memory() -> Int {

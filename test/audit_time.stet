@@ -1,7 +1,8 @@
 // Checks that audits of stacked contradictions do no more work than README.md describes.
 import totals { Audit, Contradiction, Id, Tree }
 import unix { Process }
-import ./stacks { check }
+import ./checks { check }
+import ./stacks
 
 // Audits a tree, and says how much processor time that took, which other programs hardly affect.
 fn timed_audit(tree: Tree) -> (Audit, Duration) {

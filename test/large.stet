@@ -1,29 +1,18 @@
 // Runs every call on trees of a million nodes: one deep, one wide and one balanced. The figures are
 // as large as an entry can be, so this also shows that their sums fit.
-import totals { Id, Side, Tree }
+import totals { Id, Side }
+import ./checks { check }
+import ./shapes { Shape }
 
 const size = 1_000_000
-
-data Mismatch { what: Text }
-
-fn check(holds: Bool, what: Str) {
-  if not holds { fail Mismatch { what } }
-}
 
 // Each node has up to `fan_out` children, and only the leaves have entries.
 fn run(fan_out: Int) {
   started = Clock.monotonic()
   top = Int.max_value()
-  var tree = Tree.new("Total", :unknown), leaves = 0
-  for at in 1..size {
-    is_leaf = at * fan_out + 1 >= size
-    if is_leaf { leaves += 1 }
-    _ = tree.add(
-      Id((at - 1) / fan_out),
-      "Part",
-      if is_leaf { :between(top - 1, top) } else { :unknown },
-    )
-  }
+  shape = Shape { size, fan_out }
+  leaves = shape.leaves()
+  var tree = shape.with_leaves(:between(top - 1, top))
 
   root = tree.root()
   last = Id(size - 1)

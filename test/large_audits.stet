@@ -2,14 +2,10 @@
 // would take hours if an audit solved the tree again for each contradiction or each suspect, or its
 // filling did for each figure that was set aside.
 import totals { Id, Tree }
+import ./checks { check, check_adds_up }
+import ./shapes { Shape }
 
 const size = 1_000_000
-
-data Mismatch { what: Text }
-
-fn check(holds: Bool, what: Str) {
-  if not holds { fail Mismatch { what } }
-}
 
 // The first town of every tenth district is misprinted.
 fn national_table() {
@@ -61,25 +57,16 @@ fn check_audit(shape: Str, tree: Tree, contradictions: Int, suspects: Int) {
   filling = audit.filling_as_printed()
   Console.print("{shape}: {audited - started}, and {Clock.monotonic() - audited} to fill it in")
 
-  var moved = 0
-  for id in tree.ids() {
-    children = tree.children(id)
-    check(children.is_empty() or filling[id] == children.sum(child => filling[child]), "a sum")
-    if tree.entry(id) is :exact(shown) and filling[id] != shown { moved += 1 }
-  }
-
+  check_adds_up(tree, filling)
+  moved = tree.ids().count(id => tree.entry(id) is :exact(shown) and filling[id] != shown)
   check(moved == contradictions, "that {shape} has one figure moved for each contradiction")
 }
 
 // The total is one more than its leaves can make up, so it and all of them are suspects.
 fn one_contradiction(fan_out: Int) {
-  var tree = Tree.new("Total", :unknown), leaves = 0
-  for at in 1..size {
-    is_leaf = at * fan_out + 1 >= size
-    if is_leaf { leaves += 1 }
-    _ = tree.add(Id((at - 1) / fan_out), "Part", if is_leaf { :exact(1) } else { :unknown })
-  }
-
+  shape = Shape { size, fan_out }
+  leaves = shape.leaves()
+  var tree = shape.with_leaves(:exact(1))
   tree.set_entry(tree.root(), :exact(leaves + 1))
   check_audit("one contradiction, with a fan-out of {fan_out}", tree, 1, leaves + 1)
 }

@@ -1,26 +1,19 @@
 // Fills in trees of a million nodes as they were printed: one deep, one wide and one balanced. That
 // would take hours if each printed figure meant going through its ancestors or its siblings.
-import totals { Id, Tree }
+import ./checks { check, check_adds_up }
+import ./shapes { Shape }
 
 const size = 1_000_000
 const unit = 1_000_000_000_000
 
-data Mismatch { what: Text }
-
-fn check(holds: Bool, what: Str) {
-  if not holds { fail Mismatch { what } }
-}
-
 // Each node has up to `fan_out` children, and every figure is rounded. They only add up if `leaf`,
 // which is what each leaf really is, is a multiple of the unit.
 fn run(fan_out: Int, leaf: Int) {
-  var truth = List.filled_by(size, at => if at * fan_out + 1 >= size { leaf } else { 0 })
-  for at in reverse 1..size { truth[(at - 1) / fan_out] += truth[at] }
+  shape = Shape { size, fan_out }
+  var truth = List.filled_by(size, at => if shape.is_leaf(at) { leaf } else { 0 })
+  for at in reverse 1..size { truth[shape.parent(at)] += truth[at] }
   shown = truth.map(value => (value + unit / 2) / unit * unit)
-  var tree = Tree.new("Total", :rounded(shown[0], unit, :half_up))
-  for at in 1..size {
-    _ = tree.add(Id((at - 1) / fan_out), "Part", :rounded(shown[at], unit, :half_up))
-  }
+  tree = shape.build(at => :rounded(shown[at], unit, :half_up))
 
   solution = tree.solve()
   started = Clock.monotonic()
@@ -28,11 +21,8 @@ fn run(fan_out: Int, leaf: Int) {
   took = Clock.monotonic() - started
 
   ids = tree.ids()
-  for id in ids {
-    children = tree.children(id)
-    check(children.is_empty() or filling[id] == children.sum(child => filling[child]), "a sum")
-    check(solution.range(id).has(filling[id]), "a figure's range")
-  }
+  check_adds_up(tree, filling)
+  check(ids.all(id => solution.range(id).has(filling[id])), "a figure's range")
 
   moved = ids.count(id => filling[id] != shown[Int(id)])
   check(filling[tree.root()] == shown[0], "the grand total")

@@ -2,12 +2,6 @@
 import random
 import totals { Entry, Id, Tree }
 
-pub data Mismatch { what: Text }
-
-pub fn check(holds: Bool, what: Str) {
-  if not holds { fail Mismatch { what } }
-}
-
 // The total to day d has two parts, day d and the total to day d - 1. The total to day 1 has none.
 pub fn running_totals(
   days: Int,
