@@ -41,8 +41,6 @@ None.
 - An entry with two faults is refused for just one. A negative figure comes first, and a unit under
   1 comes before a figure that isn't a multiple of its unit.
 - A solution keeps its own copy of the tree, so later edits don't change it.
-- Where printed figures clash, `filling_as_printed` goes through them as an indented table lists
-  them, so a child and all that's under it come before a later child.
 - Of several contradictions, `solve` reports the one at the latest node added whose entry doesn't
   fit those under it. If the parts are too large, it blames the largest first, until they're over.
   Of equal parts, it takes the earliest.
