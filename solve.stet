@@ -77,7 +77,7 @@ fn pass_up(tree: Tree) -> List<Range> fails Contradiction {
   var below = tree.nodes.map(node => node.stated)
   for at, node in reverse tree.nodes {
     invariant every earlier in 0..at { below[earlier] == tree.nodes[earlier].stated }
-    invariant is_passed_up_from(tree.nodes, below, at)
+    invariant is_passed_up_from(tree.nodes, below, at)  // So a node's children are ready for it.
 
     if node.children.is_empty() { continue }  // This only saves time: a leaf has its range already.
     range = passed_up(tree, below, at)
